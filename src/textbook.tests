@@ -1,0 +1,20 @@
+// Formulas as the textbooks give them, for tests to compare against. They call none of the program.
+import arrays
+import ./miller { Hkl }
+
+// The spacing in a triclinic cell.
+pub fn spacing(lengths: [F64; 3], angles: [F64; 3], triple: Hkl) -> F64 {
+  [a, b, c] = lengths
+  [cos_a, cos_b, cos_g] = arrays.map(angles, angle => angle.to_radians().cos())
+  [sin_a, sin_b, sin_g] = arrays.map(angles, angle => angle.to_radians().sin())
+  (h, k, l) = (F64(triple.h), F64(triple.k), F64(triple.l))
+  volume = a * b * c
+    * (1.0 - cos_a * cos_a - cos_b * cos_b - cos_g * cos_g + 2.0 * cos_a * cos_b * cos_g).sqrt()
+  sum = (b * c * sin_a * h).powi(2)
+    + (a * c * sin_b * k).powi(2)
+    + (a * b * sin_g * l).powi(2)
+    + 2.0 * h * k * a * b * c * c * (cos_a * cos_b - cos_g)
+    + 2.0 * k * l * a * a * b * c * (cos_b * cos_g - cos_a)
+    + 2.0 * h * l * a * b * b * c * (cos_g * cos_a - cos_b)
+  volume / sum.sqrt()
+}
