@@ -1,0 +1,38 @@
+// Bragg's law, for the two wavelengths of a Kα doublet.
+import ./cell { Length }
+
+pub data Beam { alpha1: Length, alpha2: Length }
+  where alpha1 <= alpha2, "the Kα2 wavelength can't be shorter than the Kα1 wavelength"
+
+// A sine that's exactly one on paper can come out this far above it.
+const rounding = 1e-12
+
+// The Bragg angles θ of a reflection's rings, in radians. Close to 90°, only Kα1 has a ring.
+pub type Doublet { pub readonly alpha1: F64, pub readonly alpha2: F64? }
+  // The Kα2 ring is never at a smaller angle than the Kα1 ring.
+  claim if @alpha2 is some(angle) { not (angle < @alpha1) }
+
+// Whether sin θ = λ / 2d is at most one.
+pub fn diffracts(wavelength: Length, spacing: F64) -> Bool {
+  wavelength / (2.0 * spacing) <= 1.0 + rounding
+}
+
+// Returns none if the planes are too close together to give a ring.
+pub fn Beam.doublet(self, spacing: F64) -> Doublet? {
+  // A ring exists exactly when its sine is at most one.
+  claim (result is not none) == (@alpha1 / (2.0 * spacing) <= 1.000_000_000_001)
+  claim if result is some(doublet) {
+    (doublet.alpha2 is not none) == (@alpha2 / (2.0 * spacing) <= 1.000_000_000_001)
+  }
+
+  alpha1 = try angle(@alpha1, spacing)
+
+  // asin doesn't promise to keep the order of two sines that differ only in their last bits.
+  alpha2 = angle(@alpha2, spacing).map(theta => if theta < alpha1 { alpha1 } else { theta })
+  Doublet { alpha1, alpha2 }
+}
+
+fn angle(wavelength: Length, spacing: F64) -> F64? {
+  if not diffracts(wavelength, spacing) { return none }
+  min(wavelength / (2.0 * spacing), 1.0).asin()
+}
