@@ -36,6 +36,10 @@ pub fn Cell.new(lengths: [Length; 3], angles: [Angle; 3]) -> Cell {
 // This goes by the sine so that a right angle gives exactly zero.
 fn cosine(degrees: F64) -> F64 { (90.0 - degrees).to_radians().sin() }
 
+pub fn Cell.has_hexagonal_axes(self) -> Bool {
+  @lengths[0] == @lengths[1] and @angles == [90.0, 90.0, 120.0]
+}
+
 // The distance d between the planes hkl, in ångströms. It's infinite for 0 0 0.
 pub fn Cell.spacing(self, triple: Hkl) -> F64 {
   [a, b, c] = @lengths

@@ -1,0 +1,94 @@
+// The lattice's symmetry, which decides the reflections that belong in one family.
+//
+// Families go by symmetry and not by comparing spacings, so rounding can't split or merge them.
+import ./cell { Cell }
+import ./centring { Centring }
+import ./miller { Hkl, hkl }
+
+// A matrix, by rows, that turns one triple into an equivalent one.
+type Operation = [Hkl; 3]
+
+pub type Symmetry { operations: List<Operation> }
+
+pub fn Symmetry.new(cell: Cell, centring: Centring) -> Symmetry {
+  of_cell = if cell.has_hexagonal_axes() { hexagonal_operations() } else { axis_swaps(cell) }
+  Symmetry { operations: of_cell.filter(operation => keeps_centring(operation, centring)) }
+}
+
+// The triple that names the family: of those with the fewest negative indices, the one with the
+// largest h, then k, then l.
+pub fn Symmetry.leader(self, triple: Hkl) -> Hkl {
+  var best = triple
+  for operation in @operations {
+    image = apply(operation, triple)
+    if rank(image) > rank(best) { best = image }
+  }
+
+  best
+}
+
+fn rank(triple: Hkl) -> (Int, Int, Int, Int) {
+  Hkl { h, k, l } = triple
+  ([h, k, l].count(index => index >= 0), h, k, l)
+}
+
+fn apply(operation: Operation, triple: Hkl) -> Hkl {
+  hkl(dot(operation[0], triple), dot(operation[1], triple), dot(operation[2], triple))
+}
+
+fn dot(row: Hkl, triple: Hkl) -> Int { row.h * triple.h + row.k * triple.k + row.l * triple.l }
+
+// The 24 operations of 6/mmm. They reorder h, k and i = -(h + k), and may negate those or l.
+fn hexagonal_operations() -> List<Operation> {
+  var operations = List<Operation>()
+  for sign in [1, -1] {
+    rows = [hkl(sign, 0, 0), hkl(0, sign, 0), hkl(-sign, -sign, 0)]
+    for (first, second, _) in orders {
+      for l_sign in [1, -1] {
+        operations.push([rows[first], rows[second], hkl(0, 0, l_sign)])
+      }
+    }
+  }
+
+  operations
+}
+
+const orders = [(0, 1, 2), (0, 2, 1), (1, 0, 2), (1, 2, 0), (2, 0, 1), (2, 1, 0)]
+
+// Of the 48 ways to reorder and reverse the axes, those that give the same lengths and angles.
+fn axis_swaps(cell: Cell) -> List<Operation> {
+  (lengths, cosines) = (cell.lengths, cell.cosines)
+  var operations = List<Operation>()
+  for (a, b, c) in orders {
+    if [lengths[a], lengths[b], lengths[c]] != lengths { continue }
+    for x in [1, -1] {
+      for y in [1, -1] {
+        for z in [1, -1] {
+          // Each angle is between the other two axes, so reversing one of those negates its cosine.
+          swapped = [F64(y * z) * cosines[a], F64(x * z) * cosines[b], F64(x * y) * cosines[c]]
+          if swapped == cosines { operations.push([axis(a, x), axis(b, y), axis(c, z)]) }
+        }
+      }
+    }
+  }
+
+  operations
+}
+
+fn axis(position: Int, sign: Int) -> Hkl {
+  [hkl(sign, 0, 0), hkl(0, sign, 0), hkl(0, 0, sign)][position]
+}
+
+// Every centring's rule repeats after 6 in each index, so this tries every case.
+fn keeps_centring(operation: Operation, centring: Centring) -> Bool {
+  for h in 0..6 {
+    for k in 0..6 {
+      for l in 0..6 {
+        triple = hkl(h, k, l)
+        if centring.allows(apply(operation, triple)) != centring.allows(triple) { return false }
+      }
+    }
+  }
+
+  true
+}
