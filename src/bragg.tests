@@ -1,4 +1,4 @@
-const copper = Beam { alpha1: 1.540562, alpha2: 1.54439 }
+import ./samples { copper }
 
 test "silicon's 111 and 533 are at their published angles" {
   low = copper.doublet(3.13552) else panic("111 diffracts")

@@ -1,5 +1,8 @@
-// A cell of each shape, for the tests of several modules.
+// A beam, and a cell of each shape, for the tests of several modules.
+import ./bragg { Beam }
 import ./cell { Angle, Cell, Length }
+
+pub const copper = Beam { alpha1: 1.540562, alpha2: 1.54439 }
 
 pub table Shape | lengths: [Length; 3] | angles: [Angle; 3] {
   cubic         | [4.1, 4.1, 4.1]      | [90.0, 90.0, 90.0]

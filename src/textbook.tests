@@ -18,3 +18,18 @@ pub fn spacing(lengths: [F64; 3], angles: [F64; 3], triple: Hkl) -> F64 {
     + 2.0 * h * l * a * b * b * c * (cos_g * cos_a - cos_b)
   volume / sum.sqrt()
 }
+
+// The reflection conditions for each centring, as in the International Tables.
+pub fn is_allowed(letter: Str, triple: Hkl) -> Bool {
+  Hkl { h, k, l } = triple
+  match letter {
+    "P" => true
+    "A" => (k + l).floor_mod(2) == 0
+    "B" => (h + l).floor_mod(2) == 0
+    "C" => (h + k).floor_mod(2) == 0
+    "I" => (h + k + l).floor_mod(2) == 0
+    "F" => [h, k, l].count(index => index.floor_mod(2) == 1) is 0 | 3
+    "R" => (-h + k + l).floor_mod(3) == 0
+    else => panic("not a centring")
+  }
+}

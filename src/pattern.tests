@@ -1,0 +1,117 @@
+import ./cell { Length }
+import ./samples { Shape, copper }
+import ./textbook
+
+fn cube(edge: Length) -> Cell { Cell([edge, edge, edge], [90.0, 90.0, 90.0]) }
+
+// The first families, each with its multiplicity.
+fn first_lines(cell: Cell, centring: Centring, count: Size) -> Text {
+  families = Experiment(cell, centring, copper).families()
+  families.first_items(count).map(family => "{family.leader}: {family.multiplicity()}").join(", ")
+}
+
+test "multiplicities are the textbook's" {
+  expect first_lines(cube(4.05), :all_faces, 5)
+    == "1 1 1: 8, 2 0 0: 6, 2 2 0: 12, 3 1 1: 24, 2 2 2: 8"
+  expect first_lines(cube(3.16), :body, 9)
+    == "1 1 0: 12, 2 0 0: 6, 2 1 1: 24, 2 2 0: 12, 3 1 0: 24, 2 2 2: 8, 3 2 1: 48, 4 0 0: 6"
+  expect first_lines(Shape.hexagonal.cell(), :primitive, 6)
+    == "0 0 1: 2, 1 0 0: 6, 0 0 2: 2, 1 0 1: 12, 1 0 2: 12, 0 0 3: 2"
+
+  corundum = Cell([4.759, 4.759, 12.99], [90.0, 90.0, 120.0])
+  expect first_lines(corundum, :rhombohedral, 5)
+    == "0 0 3: 2, 1 0 1: 6, 0 1 2: 6, 1 0 4: 6, 1 1 0: 6"
+}
+
+test "333 and 511 share a ring, but are two families" {
+  families = Experiment(cube(4.05), :all_faces, copper).families()
+  sharing = families.filter(family => family.spacing.is_near(4.05 / 27.0.sqrt(), 1e-9))
+  expect sharing.map(family => family.multiplicity()).sorted() == [8, 24]
+}
+
+test "a family whose sine is exactly one is listed whole, with no Kα2 ring" {
+  // The cube's 300 and 221 are both at the limit.
+  families = Experiment(cube(1.5 * copper.alpha1), :primitive, copper).families()
+  expect families.last_items(2).sum(family => family.multiplicity()) == 30
+  expect families.last_items(2).all(family => family.doublet.alpha2 is none)
+}
+
+test "a cell that's too small has no rings, and one that's too large is refused" {
+  expect Experiment(cube(0.77), :primitive, copper).families().is_empty()
+  expect Experiment(cube(100.0), :primitive, copper) succeeds
+  expect Experiment(cube(each(110.0, 1e6)), :primitive, copper) fails TooManyReflections {}
+}
+
+// Tries many more triples than could give a ring.
+fn expect_as_in_textbook(lengths: [Length; 3], angles: [cell.Angle; 3], centring: Centring) {
+  [a, b, c] = lengths
+  [alpha, beta, gamma] = angles
+  spacing_of = Map.of(
+    small_triples(),
+    triple => (triple, textbook.spacing([a, b, c], [alpha, beta, gamma], triple)),
+  )
+  expected = spacing_of.keys().filter(triple => {
+    textbook.is_allowed(centring.letter, triple) and 2.0 * spacing_of[triple] >= copper.alpha1
+  })
+
+  families = Experiment(Cell(lengths, angles), centring, copper).families()
+  listed = families.flat_map(family => family.members)
+  expect Set.of(listed) == Set.of(expected)
+  expect listed.size == expected.size
+  for at, family in families {
+    expect family.members.has(family.leader)
+    expect family.multiplicity() == Set.of(family.members).size
+    expect family.members.all(triple => spacing_of[triple].is_near(family.spacing, 1e-9))
+    expect (2.0 * family.spacing * family.doublet.alpha1.sin()).is_near(copper.alpha1, 1e-9)
+    expect (family.doublet.alpha2 is not none) == (2.0 * family.spacing >= copper.alpha2)
+    expect at == 0 or families[at - 1].spacing >= family.spacing
+  }
+}
+
+fn small_triples() -> List<Hkl> {
+  var triples = List<Hkl>()
+  for h in -11..=11 {
+    for k in -11..=11 {
+      for l in -11..=11 {
+        if (h, k, l) != (0, 0, 0) { triples.push(hkl(h, k, l)) }
+      }
+    }
+  }
+
+  triples
+}
+
+test "each shape and centring lists just the textbook's reflections" {
+  shape = each(Shape.all)
+  expect_as_in_textbook(shape.lengths, shape.angles, each(Centring.all))
+}
+
+// With so few choices, edges and angles are often equal, in every position.
+table Edge | length: Length {
+  tiny     | 0.6
+  short    | 2.9
+  long     | 6.1
+}
+
+table Corner | angle: cell.Angle {
+  sharp      | 60.0
+  acute      | 75.0
+  right      | 90.0
+  obtuse     | 105.0
+  wide       | 120.0
+}
+
+test "so do cells in unusual settings" (
+  edges: [Edge; 3],
+  corners: [Corner; 3],
+  centring: Centring,
+) {
+  expect_as_in_textbook(
+    [edges[0].length, edges[1].length, edges[2].length],
+    [corners[0].angle, corners[1].angle, corners[2].angle],
+    centring,
+  ) catch cell.ImpossibleAngles {} {
+    angles = corners.map(corner => corner.angle).sorted()
+    expect angles.sum() == 360.0 or angles[2] == angles[0] + angles[1]
+  }
+}
