@@ -1,0 +1,46 @@
+// The printed list of reflections.
+import ./pattern { Experiment, Family }
+
+const triples_per_line = 8
+
+// Passes the list to `add` a piece at a time, since a large cell's runs to many megabytes.
+pub fn write<E>(experiment: Experiment, families: [Family], add: fn([u8]) fails E) {
+  add(heading(experiment, families))
+  if families.is_empty() { return }
+  add("\n" + row("family", ["d/Å", "θ1/°", "θ2/°", "mult"]))
+  for family in families { add(entry(family)) }
+}
+
+fn heading(experiment: Experiment, families: [Family]) -> Text {
+  [a, b, c] = experiment.cell.lengths
+  [alpha, beta, gamma] = experiment.cell.angles
+  reflections = families.sum(family => family.multiplicity())
+  """
+    Cell    a = {a}, b = {b}, c = {c} Å; α = {alpha}°, β = {beta}°, γ = {gamma}°; centring {experiment.centring}
+    Beam    Kα1 = {experiment.beam.alpha1} Å, Kα2 = {experiment.beam.alpha2} Å
+    Found   {reflections.with_noun("reflection", "reflections")} in {families.size.with_noun("family", "families")}
+
+    """
+}
+
+// A family's row, with its triples below it.
+fn entry(family: Family) -> Text {
+  doublet = family.doublet
+  var text = row("\{{family.leader}}", [
+    family.spacing.to_fixed(5),
+    degrees(doublet.alpha1),
+    doublet.alpha2.map(degrees) else "-",
+    "{family.multiplicity()}",
+  ])
+  for triples in family.members.chunks(triples_per_line) {
+    text.add("    {triples.map(triple => "({triple})").join(" ")}\n")
+  }
+
+  text
+}
+
+fn degrees(radians: F64) -> Text { radians.to_degrees().to_fixed(3) }
+
+fn row(name: Str, cells: [Text]) -> Text {
+  "{name.pad_end(14)} {cells.map(cell => cell.pad_start(10)).join(" ")}\n"
+}
