@@ -4,7 +4,7 @@ import ./samples { Shape, copper }
 fn printed(shape: Shape, centring: Centring) -> Text {
   experiment = Experiment(shape.cell(), centring, copper)
   var bytes = List<u8>()
-  write(experiment, experiment.families(), piece => bytes.extend(piece))
+  write(experiment, Camera { radius: 57.3 }, experiment.families(), piece => bytes.extend(piece))
   bytes.into_text() else panic("the list is text")
 }
 

@@ -3,6 +3,7 @@ import cli
 import io
 import system
 import ./bragg { Beam }
+import ./camera { Camera, Radius }
 import ./cell { Angle, Cell, Length }
 import ./centring { Centring }
 import ./listing
@@ -15,6 +16,7 @@ data Options {
   centring: Centring,                 // P, A, B, C, I, F, or R on hexagonal axes
   ka1: Length,                        // the Kα1 wavelength, in ångströms
   ka2: Length,                        // the Kα2 wavelength, in ångströms
+  radius: Radius,                     // the camera's radius, in millimetres
 } where ka1 <= ka2, "--ka2 can't be shorter than --ka1"
 
 Options is cli.Cli {
@@ -22,7 +24,8 @@ Options is cli.Cli {
   angles as "--angles ALPHA BETA GAMMA",
   centring as "--centring LETTER",
   ka1 as "--ka1 LENGTH",
-  ka2 as "--ka2 LENGTH"
+  ka2 as "--ka2 LENGTH",
+  radius as "--radius MM"
 }
 
 // Each case holds the message for the user.
@@ -53,8 +56,9 @@ fn run(options: Options) {
     io.print_error("debye: warning: R is for hexagonal axes. On rhombohedral axes, use P")
   }
 
+  camera = Camera { radius: options.radius }
   families = experiment.families()
-  io.with_stdout(add => listing.write(experiment, families, add)) catch e {
+  io.with_stdout(add => listing.write(experiment, camera, families, add)) catch e {
     fail Failure.write_failed("the list is incomplete: {e}")
   }
 }

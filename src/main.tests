@@ -6,7 +6,7 @@ fn with_tool(scene: fn()) { scenarios.run(main, autostart: false, scene) }
 // Runs the command for α-iron in copper radiation, with some of its options replaced.
 fn run_iron(changes: Str) -> CommandResult {
   run_command(
-    "--lengths 2.8665 2.8665 2.8665 --angles 90 90 90 --centring I --ka1 1.540562 --ka2 1.54439 {changes}"
+    "--lengths 2.8665 2.8665 2.8665 --angles 90 90 90 --centring I --ka1 1.540562 --ka2 1.54439 --radius 28.65 {changes}"
   )
 }
 
@@ -15,12 +15,13 @@ test "the list has each family's spacing, angles, multiplicity and triples" with
   expected = """
     Cell    a = 2, b = 2, c = 2 Å; α = 90°, β = 90°, γ = 90°; centring F
     Beam    Kα1 = 2 Å, Kα2 = 2.01 Å
+    Camera  radius 28.65 mm
     Found   14 reflections in 2 families
 
-    family                d/Å       θ1/°       θ2/°       mult
-    \{1 1 1}           1.15470     60.000     60.500          8
+    family                d/Å       θ1/°       θ2/°    arc1/mm    arc2/mm       mult
+    \{1 1 1}           1.15470     60.000     60.500      60.00      60.50          8
         (1 1 1) (1 1 -1) (1 -1 1) (1 -1 -1) (-1 1 1) (-1 1 -1) (-1 -1 1) (-1 -1 -1)
-    \{2 0 0}           1.00000     90.000          -          6
+    \{2 0 0}           1.00000     90.000          -      90.01          -          6
         (2 0 0) (0 2 0) (0 0 2) (0 0 -2) (0 -2 0) (-2 0 0)
 
     """
@@ -45,6 +46,7 @@ test "bad input is refused, with the reason" with scenarios {
     ("--angles 120 120 120", "those angles make no cell"),
     ("--ka1 nan", "--ka1 has to be a number"),
     ("--ka2 1.5", "--ka2 can't be shorter than --ka1"),
+    ("--radius 0", "--radius: has to be from 1 to 10,000 mm"),
     ("--lengths 286 286 286", "over 20,000,000 triples"),
   )
   with_tool(() => {

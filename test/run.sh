@@ -3,9 +3,9 @@
 set -eu
 
 "$PROGRAM" --lengths 2.8665 2.8665 2.8665 --angles 90 90 90 --centring I \
-  --ka1 1.540562 --ka2 1.54439 > list
+  --ka1 1.540562 --ka2 1.54439 --radius 28.65 > list
 
-grep '^{' list | tr -s ' ' > rows
+grep '^{' list | tr -s ' ' | cut -d ' ' -f 1-6,9 > rows
 diff - rows <<'END'
 {1 1 0} 2.02692 22.335 22.394 12
 {2 0 0} 1.43325 32.509 32.600 6
