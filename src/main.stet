@@ -1,4 +1,4 @@
-// The command: reads the options, and prints the list of reflections.
+// The command: reads the options, saves the film and prints the list of reflections.
 import cli
 import io
 import system
@@ -6,10 +6,12 @@ import ./bragg { Beam }
 import ./camera { Camera, Radius }
 import ./cell { Angle, Cell, Length }
 import ./centring { Centring }
+import ./exposure { Exposure }
+import ./film
 import ./listing
 import ./pattern { Experiment }
 
-// Lists a unit cell's powder reflections.
+// Lists a unit cell's powder reflections, and draws its Debye-Scherrer film.
 data Options {
   lengths: (Length, Length, Length),  // the cell's edges, in ångströms
   angles: (Angle, Angle, Angle),      // the cell's angles, in degrees
@@ -17,6 +19,7 @@ data Options {
   ka1: Length,                        // the Kα1 wavelength, in ångströms
   ka2: Length,                        // the Kα2 wavelength, in ångströms
   radius: Radius,                     // the camera's radius, in millimetres
+  out: cli.File,                      // where to save the film, as a PPM picture
 } where ka1 <= ka2, "--ka2 can't be shorter than --ka1"
 
 Options is cli.Cli {
@@ -25,7 +28,8 @@ Options is cli.Cli {
   centring as "--centring LETTER",
   ka1 as "--ka1 LENGTH",
   ka2 as "--ka2 LENGTH",
-  radius as "--radius MM"
+  radius as "--radius MM",
+  out as "-o --out FILE"
 }
 
 // Each case holds the message for the user.
@@ -58,6 +62,13 @@ fn run(options: Options) {
 
   camera = Camera { radius: options.radius }
   families = experiment.families()
+
+  // The film comes first, so that it's saved even if the list's reader stops early, as `head` does.
+  exposure = Exposure(camera, families)
+  io.save_or_print(options.out.path(), add => film.write_ppm(camera, exposure, add)) catch e {
+    fail Failure.write_failed("couldn't save the film: {e}")
+  }
+
   io.with_stdout(add => listing.write(experiment, camera, families, add)) catch e {
     fail Failure.write_failed("the list is incomplete: {e}")
   }

@@ -1,12 +1,12 @@
 // These tests run the real main on a simulated machine.
-import server/scenarios { CommandResult, run_command }
+import server/scenarios { CommandResult, read_file_bytes, run_command, set_disk_fault, write_file }
 
 fn with_tool(scene: fn()) { scenarios.run(main, autostart: false, scene) }
 
 // Runs the command for α-iron in copper radiation, with some of its options replaced.
 fn run_iron(changes: Str) -> CommandResult {
   run_command(
-    "--lengths 2.8665 2.8665 2.8665 --angles 90 90 90 --centring I --ka1 1.540562 --ka2 1.54439 --radius 28.65 {changes}"
+    "--lengths 2.8665 2.8665 2.8665 --angles 90 90 90 --centring I --ka1 1.540562 --ka2 1.54439 --radius 28.65 -o film.ppm {changes}"
   )
 }
 
@@ -52,6 +52,7 @@ test "bad input is refused, with the reason" with scenarios {
   with_tool(() => {
     result = run_iron(changes)
     expect result.exit_code == 2 and result.stdout == "" and result.stderr.contains(reason)
+    expect read_file_bytes("film.ppm") is none
   })
 }
 
@@ -60,5 +61,22 @@ test "R on any but hexagonal axes gets a warning" with scenarios {
     warned = run_iron("--centring R --angles 57 57 57")
     expect warned.exit_code == 0 and warned.stderr.contains("On rhombohedral axes, use P")
     expect run_iron("--centring R --angles 90 90 120").stderr == ""
+  })
+}
+
+test "the film is saved where --out says" with scenarios {
+  with_tool(() => {
+    expect run_iron("--radius 2 --out iron.ppm").exit_code == 0
+    expect read_file_bytes("iron.ppm") is some(saved) and saved.starts_with("P6\n126 350\n255\n")
+  })
+}
+
+test "a film that can't be saved is reported, and the old one is kept" with scenarios {
+  with_tool(() => {
+    write_file("film.ppm", "old")
+    set_disk_fault(:full)
+    result = run_iron("--radius 2")
+    expect result.exit_code == 1 and result.stderr.starts_with("debye: couldn't save the film: ")
+    expect read_file_bytes("film.ppm") is some(kept) and kept == "old".bytes
   })
 }

@@ -3,7 +3,7 @@
 set -eu
 
 "$PROGRAM" --lengths 2.8665 2.8665 2.8665 --angles 90 90 90 --centring I \
-  --ka1 1.540562 --ka2 1.54439 --radius 28.65 > list
+  --ka1 1.540562 --ka2 1.54439 --radius 28.65 --out film.ppm > list
 
 grep '^{' list | tr -s ' ' | cut -d ' ' -f 1-6,9 > rows
 diff - rows <<'END'
@@ -14,3 +14,7 @@ diff - rows <<'END'
 {3 1 0} 0.90647 58.186 58.416 24
 {2 2 2} 0.82749 68.570 68.936 8
 END
+
+# The strip is 180 mm by 35 mm, at ten pixels to the millimetre.
+[ "$(head -n 3 film.ppm | tr '\n' ' ')" = "P6 1800 350 255 " ]
+[ "$(wc -c < film.ppm)" -eq $((16 + 1800 * 350 * 3)) ]
