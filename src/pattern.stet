@@ -18,8 +18,8 @@ pub type Family {
   claim @members.all_distinct(triple => triple)
 
 pub fn Family.multiplicity(self) -> Int {
-  // The members are all different, so this is the number of distinct triples.
-  claim result == @members.size
+  // It's the number of distinct triples in the family.
+  claim result == Set.of(@members).size
 
   @members.size
 }
@@ -56,24 +56,125 @@ fn to_bound(index: F64) -> Bound {
 
 // The families from the widest spacing to the narrowest, which is from low angles to high.
 pub fn Experiment.families(self) -> List<Family> {
+  // Nothing is listed that the centring forbids, and nothing else within reach is left out.
+  claim every family in result {
+    every triple in family.members { @should_list(triple) }
+  }
+
+  claim every triple: Hkl {
+    if @should_list(triple) {
+      any family in result { family.members.has(triple) }
+    }
+  }
+
+  // No triple is in two families, since each is under its own leader.
+  claim result.all_distinct(family => family.leader)
+  claim every family in result {
+    every triple in family.members { @symmetry.leader(triple) == family.leader }
+  }
+
+  // Each family's rings are the ones that Bragg's law gives for its spacing.
+  claim every family in result {
+    identical(family.spacing, @cell.spacing(family.leader))
+      and @beam.doublet(family.spacing) is some(doublet)
+      and identical(family.doublet, doublet)
+  }
+
+  groups = @groups()
   var families = List<Family>()
-  for leader, members in @reflections().group_by(triple => @symmetry.leader(triple)) {
+  for leader, members in groups {
+    invariant families.all_distinct(family => family.leader)
+    invariant every family in families {
+      not _rest.has(family.leader) and groups.get(family.leader) == family.members
+    }
+
+    invariant every key, _ in groups {
+      _rest.has(key) or any family in families { family.leader == key }
+    }
+
     spacing = @cell.spacing(leader)
     doublet = @beam.doublet(spacing) else panic("only reflections with a ring were kept")
     families.push(Family { leader, members, spacing, doublet })
   }
 
+  spec unsorted = families
   families.sort_by(family => -family.spacing)
+  proof permutation_distinct(unsorted, families, family => family.leader)
+  prove every family in families { groups.get(family.leader) == family.members }
+  prove every key, _ in groups {
+    any family in families { family.leader == key }
+  }
+
+  prove every _, members in groups {
+    any family in families { family.members == members }
+  }
+
   families
+}
+
+// The reflections, under their leaders.
+fn Experiment.groups(self) -> Map<Hkl, List<Hkl>> {
+  claim every _, members in result { members.all_distinct(triple => triple) }
+  claim every leader, members in result {
+    every triple in members { @should_list(triple) and @symmetry.leader(triple) == leader }
+  }
+
+  claim every triple: Hkl {
+    if @should_list(triple) {
+      any _, members in result { members.has(triple) }
+    }
+  }
+
+  reflections = @reflections()
+  groups = reflections.group_by(triple => @symmetry.leader(triple))
+  prove every triple in reflections {
+    any _, members in groups { members.has(triple) }
+  } by {
+    prove groups.get(@symmetry.leader(triple)) is some(members) and members.has(triple)
+  }
+
+  groups
+}
+
+// Within the search's bounds, allowed by the centring, and with a sin θ of at most one for Kα1.
+spec fn Experiment.should_list(self, triple: Hkl) -> Bool {
+  triple.h.abs() <= @bounds[0]
+    and triple.k.abs() <= @bounds[1]
+    and triple.l.abs() <= @bounds[2]
+    and scatters_in_phase(@centring, triple)
+    and not (triple.h == 0 and triple.k == 0 and triple.l == 0)
+    and @beam.alpha1 / (2.0 * @cell.spacing(@symmetry.leader(triple))) <= 1.000_000_000_001
 }
 
 // Counts down, so that each family's list starts with its positive indices.
 fn Experiment.reflections(self) -> List<Hkl> {
+  claim every triple: Hkl { result.has(triple) == @should_list(triple) }
+  claim result.all_distinct(triple => triple)
+
   [max_h, max_k, max_l] = @bounds
   var found = List<Hkl>()
   for h in reverse -max_h..max_h + 1 {
+    invariant found.all_distinct(triple => triple)
+    invariant every triple: Hkl {
+      found.has(triple) == (@should_list(triple) and triple.h >= h)
+    }
+
     for k in reverse -max_k..max_k + 1 {
+      invariant found.all_distinct(triple => triple)
+      invariant every triple: Hkl {
+        found.has(triple)
+          == (@should_list(triple) and (triple.h > h or (triple.h == h and triple.k >= k)))
+      }
+
       for l in reverse -max_l..max_l + 1 {
+        invariant found.all_distinct(triple => triple)
+        invariant every other: Hkl {
+          found.has(other)
+            == (@should_list(other)
+              and (other.h > h
+                or (other.h == h and (other.k > k or (other.k == k and other.l >= l)))))
+        }
+
         triple = hkl(h, k, l)
         if @centring.allows(triple) and @has_ring(triple) { found.push(triple) }
       }
