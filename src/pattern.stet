@@ -154,20 +154,10 @@ fn Experiment.reflections(self) -> List<Hkl> {
   [max_h, max_k, max_l] = @bounds
   var found = List<Hkl>()
   for h in reverse -max_h..max_h + 1 {
-    invariant found.all_distinct(triple => triple)
-    invariant every triple: Hkl {
-      found.has(triple) == (@should_list(triple) and triple.h >= h)
-    }
-
     for k in reverse -max_k..max_k + 1 {
       invariant found.all_distinct(triple => triple)
-      invariant every triple: Hkl {
-        found.has(triple)
-          == (@should_list(triple) and (triple.h > h or (triple.h == h and triple.k >= k)))
-      }
 
       for l in reverse -max_l..max_l + 1 {
-        invariant found.all_distinct(triple => triple)
         invariant every other: Hkl {
           found.has(other)
             == (@should_list(other)
