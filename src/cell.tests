@@ -1,4 +1,3 @@
-import arrays
 import ./miller { hkl }
 import ./textbook
 
@@ -47,8 +46,8 @@ test "spacings agree with the triclinic formula" (
 ) {
   triple = hkl(indices[0], indices[1], indices[2])
   if triple == hkl(0, 0, 0) { return }
-  [a, b, c] = arrays.map(edges, edge => 1.0 + F64(edge) / 7.0)
-  [alpha, beta, gamma] = arrays.map(degrees, angle => F64(angle))
+  [a, b, c] = edges.map(edge => 1.0 + F64(edge) / 7.0) else panic("there are three")
+  [alpha, beta, gamma] = degrees.map(angle => F64(angle)) else panic("there are three")
   expected = textbook.spacing([a, b, c], [alpha, beta, gamma], triple)
   expect Cell([a, b, c], [alpha, beta, gamma]).spacing(triple).is_near(expected, expected * 1e-11)
 }

@@ -1,4 +1,3 @@
-import arrays
 import ./cell { Cell, Length }
 import ./centring { Centring }
 import ./pattern { Experiment }
@@ -14,7 +13,7 @@ fn cubic(edge: Length, centring: Centring) -> List<Family> {
 fn across(exposure: Exposure, camera: Camera, family: Family) -> [F64; 3] {
   first = camera.arc(family.doublet.alpha1)
   second = camera.arc(family.doublet.alpha2 else panic("it has both rings"))
-  arrays.map([first, (first + second) / 2.0, second], arc => F64(exposure.at(arc)))
+  [F64(exposure.at(first)), F64(exposure.at((first + second) / 2.0)), F64(exposure.at(second))]
 }
 
 test "a doublet is one line at a low angle, and two at a high one" {

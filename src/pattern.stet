@@ -1,5 +1,4 @@
 // The powder pattern: every family of reflections that gives a ring.
-import arrays
 import ./bragg { Beam, Doublet }
 import ./cell { Cell }
 import ./centring { Centring, scatters_in_phase }
@@ -39,9 +38,8 @@ pub type Experiment {
 pub data TooManyReflections {}
 
 pub fn Experiment.new(cell: Cell, centring: Centring, beam: Beam) -> Experiment {
-  // The planes hkl cut the edge a into h parts, so d <= a / |h|, and a ring needs d >= λ / 2. The
-  // extra 1 covers rounding.
-  [h, k, l] = arrays.map(cell.lengths, length => (2.0 * length / beam.alpha1).floor() + 1.0)
+  [a, b, c] = cell.lengths
+  (h, k, l) = (index_limit(a, beam), index_limit(b, beam), index_limit(c, beam))
   if (2.0 * h + 1.0) * (2.0 * k + 1.0) * (2.0 * l + 1.0) > F64(max_triples) {
     fail TooManyReflections {}
   }
@@ -49,6 +47,10 @@ pub fn Experiment.new(cell: Cell, centring: Centring, beam: Beam) -> Experiment 
   bounds = [to_bound(h), to_bound(k), to_bound(l)]
   Experiment { cell, centring, beam, symmetry: Symmetry(cell, centring), bounds }
 }
+
+// The planes hkl cut the edge a into h parts, so d <= a / |h|, and a ring needs d >= λ / 2. The
+// extra 1 covers rounding.
+fn index_limit(edge: F64, beam: Beam) -> F64 { (2.0 * edge / beam.alpha1).floor() + 1.0 }
 
 fn to_bound(index: F64) -> Bound {
   index.to_int(0, max_triples) else panic("no side is longer than the whole search")

@@ -1,12 +1,13 @@
 // Formulas as the textbooks give them, for tests to compare against. They call none of the program.
-import arrays
 import ./miller { Hkl }
 
 // The spacing in a triclinic cell.
 pub fn spacing(lengths: [F64; 3], angles: [F64; 3], triple: Hkl) -> F64 {
   [a, b, c] = lengths
-  [cos_a, cos_b, cos_g] = arrays.map(angles, angle => angle.to_radians().cos())
-  [sin_a, sin_b, sin_g] = arrays.map(angles, angle => angle.to_radians().sin())
+  [cos_a, cos_b, cos_g] =
+    angles.map(angle => angle.to_radians().cos()) else panic("there are three")
+  [sin_a, sin_b, sin_g] =
+    angles.map(angle => angle.to_radians().sin()) else panic("there are three")
   (h, k, l) = (F64(triple.h), F64(triple.k), F64(triple.l))
   volume = a * b * c
     * (1.0 - cos_a * cos_a - cos_b * cos_b - cos_g * cos_g + 2.0 * cos_a * cos_b * cos_g).sqrt()
