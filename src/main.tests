@@ -1,5 +1,8 @@
 // These tests run the real main on a simulated machine.
 import server/scenarios { CommandResult, read_file_bytes, run_command, set_disk_fault, write_file }
+import ./list_check { expect_list }
+import ./samples { Shape }
+import ./textbook { Setup }
 
 fn with_tool(scene: fn()) { scenarios.run(main, autostart: false, scene) }
 
@@ -8,6 +11,45 @@ fn run_iron(changes: Str) -> CommandResult {
   run_command(
     "--lengths 2.8665 2.8665 2.8665 --angles 90 90 90 --centring I --ka1 1.540562 --ka2 1.54439 --radius 28.65 -o film.ppm {changes}"
   )
+}
+
+// Runs the command, which has to succeed, and compares what it makes with the textbook.
+fn expect_as_in_textbook(setup: Setup) {
+  [a, b, c] = setup.lengths
+  [alpha, beta, gamma] = setup.angles
+  result = run_command(
+    "--lengths {a} {b} {c} --angles {alpha} {beta} {gamma} --centring {setup.centring} --ka1 {setup.ka1} --ka2 {setup.ka2} --radius {setup.radius} -o film.ppm"
+  )
+  expect result.exit_code == 0
+  expect_list(result.stdout, setup)
+}
+
+// No two edges or angles are equal, so a mix-up of the axes changes the answer.
+test "each centring of a triclinic cell is as in the textbook" with scenarios {
+  (centring, radius) =
+    each(("P", 4.0), ("A", 4.5), ("B", 5.0), ("C", 5.5), ("I", 6.0), ("F", 6.5), ("R", 7.0))
+  setup = Setup { lengths: [1.7, 2.1, 2.6], angles: [77.0, 98.5, 107.3], centring, radius }
+  with_tool(() => expect_as_in_textbook(setup))
+}
+
+test "each shape of cell is as in the textbook, in chromium radiation" with scenarios {
+  shape = each(Shape.all)
+  [a, b, c] = shape.lengths
+  [alpha, beta, gamma] = shape.angles
+  setup = Setup {
+    lengths: [a, b, c],
+    angles: [alpha, beta, gamma],
+    ka1: 2.2897,
+    ka2: 2.293606,
+    radius: 4.2,
+  }
+
+  with_tool(() => expect_as_in_textbook(setup))
+}
+
+test "so is a cell with a ring for Kα1 that Kα2 lacks, in a real camera" with scenarios {
+  setup = Setup { lengths: [1.543, 1.1, 0.9], angles: [90.0, 90.0, 90.0], radius: 35.0 }
+  with_tool(() => expect_as_in_textbook(setup))
 }
 
 test "the list has each family's spacing, angles, multiplicity and triples" with scenarios {

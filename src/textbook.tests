@@ -34,3 +34,39 @@ pub fn is_allowed(letter: Str, triple: Hkl) -> Bool {
     else => panic("not a centring")
   }
 }
+
+// All that the student gives the command.
+pub data Setup {
+  lengths: [F64; 3],
+  angles: [F64; 3],
+  centring: Text = "P",
+  ka1: F64 = 1.540562,
+  ka2: F64 = 1.54439,
+  radius: F64,
+}
+
+pub fn Setup.spacing(self, triple: Hkl) -> F64 { spacing(@lengths, @angles, triple) }
+
+// Every allowed triple with a Kα1 ring. This looks half as far again as a ring's indices can go.
+pub fn Setup.reflections(self) -> List<Hkl> {
+  [max_h, max_k, max_l] =
+    @lengths.map(edge => Int(3.0 * edge / @ka1) + 2) else panic("there are three")
+  var found = List<Hkl>()
+  for h in -max_h..=max_h {
+    for k in -max_k..=max_k {
+      for l in -max_l..=max_l {
+        triple = Hkl { h, k, l }
+        if (h, k, l) == (0, 0, 0) or not is_allowed(@centring, triple) { continue }
+        if two_theta(@ka1, @spacing(triple)) is not none { found.push(triple) }
+      }
+    }
+  }
+
+  found
+}
+
+// The angle between the beam and a diffracted ray, in radians.
+pub fn two_theta(wavelength: F64, distance: F64) -> F64? {
+  sine = wavelength / (2.0 * distance)
+  if sine > 1.0 { none } else { 2.0 * sine.asin() }
+}
