@@ -1,7 +1,10 @@
 import math { pi }
 import ./cell { Cell }
+import ./centring { Centring }
+import ./film_check { expect_film }
 import ./pattern { Experiment }
-import ./samples { copper }
+import ./samples { Shape, copper }
+import ./textbook { Setup }
 
 // Tungsten's lines have these values of h² + k² + l², and these multiplicities.
 const tungsten_edge = 3.165
@@ -81,4 +84,33 @@ test "a greater multiplicity is darker, and high angles show two rings with Kα2
       < film.green(second, 0.0)
       < film.green((first + second) / 2.0, 0.0)
   }
+}
+
+fn expect_as_in_textbook(shape: Shape, centring: Centring, camera: Camera) {
+  exposure = Exposure(camera, Experiment(shape.cell(), centring, copper).families())
+  var bytes = List<u8>()
+  write_ppm(camera, exposure, piece => bytes.extend(piece))
+
+  [a, b, c] = shape.lengths
+  [alpha, beta, gamma] = shape.angles
+  expect_film(bytes, Setup {
+    lengths: [a, b, c],
+    angles: [alpha, beta, gamma],
+    centring: centring.letter,
+    radius: camera.radius,
+  })
+}
+
+test "each shape's film has the textbook's rings and no others, in cameras of many sizes" {
+  (shape, centring, radius) = each(
+    (Shape.cubic, Centring.all_faces, 1.0),
+    (:cubic, :primitive, 90.0),
+    (:hexagonal, :rhombohedral, 57.3),
+    (:tetragonal, :body, 45.0),
+    (:rhombohedral, :primitive, 19.1),
+    (:orthorhombic, :a_face, 28.65),
+    (:monoclinic, :c_face, 35.0),
+    (:triclinic, :b_face, 12.7),
+  )
+  expect_as_in_textbook(shape, centring, Camera { radius })
 }

@@ -1,5 +1,6 @@
 // These tests run the real main on a simulated machine.
 import server/scenarios { CommandResult, read_file_bytes, run_command, set_disk_fault, write_file }
+import ./film_check { expect_film }
 import ./list_check { expect_list }
 import ./samples { Shape }
 import ./textbook { Setup }
@@ -22,6 +23,7 @@ fn expect_as_in_textbook(setup: Setup) {
   )
   expect result.exit_code == 0
   expect_list(result.stdout, setup)
+  expect_film(read_file_bytes("film.ppm") else panic("no film was saved"), setup)
 }
 
 // No two edges or angles are equal, so a mix-up of the axes changes the answer.
@@ -70,6 +72,13 @@ test "the list has each family's spacing, angles, multiplicity and triples" with
   with_tool(() => {
     expect run_iron("--lengths 2 2 2 --centring f --ka1 2 --ka2 2.01")
       == CommandResult { stdout: expected }
+  })
+}
+
+test "a cell with no rings gives a blank film, which replaces the last one" with scenarios {
+  with_tool(() => {
+    expect run_iron("--radius 5").exit_code == 0
+    expect_as_in_textbook(Setup { lengths: [0.5, 0.6, 0.7], angles: [90.0; 3], radius: 4.0 })
   })
 }
 
