@@ -1,9 +1,13 @@
 // The unit cell, and the spacing of its lattice planes.
-import ./miller { Hkl }
+part proofs/cell
+
+import ./miller { Hkl, Index }
 
 // In ångströms. The range is far wider than any crystal needs, and keeps every square finite.
 pub type Length = F64 where 0.001 <= it <= 1_000_000.0, "has to be from 0.001 to 1,000,000 Å"
 pub type Angle = F64 where 0.0 < it < 180.0, "has to be above 0 and below 180 degrees"
+
+type Cosine = F64 where -1.0 <= it <= 1.0
 
 // A flat cell's squared volume can round to a little above zero, so this much counts as none.
 const flat_volume_squared = 1e-9
@@ -11,30 +15,44 @@ const flat_volume_squared = 1e-9
 pub type Cell {
   pub readonly lengths: [Length; 3],  // a, b and c
   pub readonly angles: [Angle; 3],    // α, β and γ
-  pub readonly cosines: [F64; 3],
+  pub readonly cosines: [Cosine; 3],
+
+  // With a along x and b in the xy plane, the direction of b is (cos γ, sin γ, 0), and that of c is
+  // (cos β, c_along_y, c_along_z).
   sin_gamma: F64,
-  unit_volume: F64,  // The volume that the cell would have with edges of length 1.
+  c_along_y: F64,
+  c_along_z: F64,
 }
+  claim @cosines[0] == cosine(@angles[0])
+    and @cosines[1] == cosine(@angles[1])
+    and @cosines[2] == cosine(@angles[2])
+  claim volume_squared(@cosines) > 1e-9
+  claim are_axes(@cosines, @sin_gamma, @c_along_y, @c_along_z)
 
 // The three angles don't enclose any volume.
 pub data ImpossibleAngles {}
 
 pub fn Cell.new(lengths: [Length; 3], angles: [Angle; 3]) -> Cell {
+  claim fails == (volume_squared([cosine(angles[0]), cosine(angles[1]), cosine(angles[2])]) <= 1e-9)
+  claim if succeeds { result.lengths == lengths and result.angles == angles }
+
   cosines = [cosine(angles[0]), cosine(angles[1]), cosine(angles[2])]
   [x, y, z] = cosines
-  volume_squared = 1.0 - x * x - y * y - z * z + 2.0 * x * y * z
-  if volume_squared <= flat_volume_squared { fail ImpossibleAngles {} }
-  Cell {
-    lengths,
-    angles,
-    cosines,
-    sin_gamma: angles[2].to_radians().sin(),
-    unit_volume: volume_squared.sqrt(),
+  if 1.0 - x * x - y * y - z * z + 2.0 * x * y * z <= flat_volume_squared {
+    fail ImpossibleAngles {}
   }
+
+  // Each direction's last part is whatever gives it a length of one. That holds even in a nearly
+  // flat cell, whose volume has few correct digits.
+  sin_gamma = ((1.0 - z) * (1.0 + z)).sqrt()
+  c_along_y = (x - y * z) / sin_gamma
+  c_along_z = (1.0 - y * y - c_along_y * c_along_y).sqrt()
+  proof axes_fit(cosines, sin_gamma, c_along_y, c_along_z)
+  Cell { lengths, angles, cosines, sin_gamma, c_along_y, c_along_z }
 }
 
 // This goes by the sine so that a right angle gives exactly zero.
-fn cosine(degrees: F64) -> F64 { (90.0 - degrees).to_radians().sin() }
+fn cosine(degrees: F64) -> Cosine { (90.0 - degrees).to_radians().sin() }
 
 pub fn Cell.has_hexagonal_axes(self) -> Bool {
   @lengths[0] == @lengths[1] and @angles == [90.0, 90.0, 120.0]
@@ -42,14 +60,62 @@ pub fn Cell.has_hexagonal_axes(self) -> Bool {
 
 // The distance d between the planes hkl, in ångströms. It's infinite for 0 0 0.
 pub fn Cell.spacing(self, triple: Hkl) -> F64 {
-  [a, b, c] = @lengths
-  [cos_alpha, cos_beta, cos_gamma] = @cosines
+  // It solves the textbook's equation for a triclinic cell.
+  claim if not triple.is_origin() { @has_spacing(triple, result, 1e-12) }
 
-  // The reciprocal lattice vector, with a along x and b in the xy plane. Unlike the textbook's
-  // formula, a sum of squares can't round to below zero in a very oblique cell.
+  [a, b, c] = @lengths
+  [_, cos_beta, cos_gamma] = @cosines
+
+  // The reciprocal lattice vector. Unlike the textbook's formula, a sum of squares can't round to
+  // below zero in a very oblique cell.
   x = F64(triple.h) / a
   y = (F64(triple.k) / b - x * cos_gamma) / @sin_gamma
-  c_along_y = (cos_alpha - cos_beta * cos_gamma) / @sin_gamma
-  z = (F64(triple.l) / c - x * cos_beta - y * c_along_y) * @sin_gamma / @unit_volume
-  1.0 / (x * x + y * y + z * z).sqrt()
+  z = (F64(triple.l) / c - x * cos_beta - y * @c_along_y) / @c_along_z
+  spacing = 1.0 / (x * x + y * y + z * z).sqrt()
+  proof if not triple.is_origin() {
+    per_angstrom_range(triple.h, a)
+    per_angstrom_range(triple.k, b)
+    per_angstrom_range(triple.l, c)
+    solves_equation(self, x, F64(triple.k) / b, F64(triple.l) / c, y, z, spacing)
+  }
+
+  spacing
+}
+
+// Whether the planes hkl are d apart. The textbook's equation is 1/d² = S(h/a, k/b, l/c) / V², for
+// the volume V of a cell with edges of 1, and here both sides are multiplied by d²V². The planes
+// also cut each edge into as many parts as its index, and no part can be shorter than d.
+pub spec fn Cell.has_spacing(self, triple: Hkl, d: F64, tolerance: F64) -> Bool {
+  u = F64(triple.h) / @lengths[0] * d
+  v = F64(triple.k) / @lengths[1] * d
+  w = F64(triple.l) / @lengths[2] * d
+  1e-26 <= d <= 1e8
+    and u.abs() <= 1.0 + 1e-9
+    and v.abs() <= 1.0 + 1e-9
+    and w.abs() <= 1.0 + 1e-9
+    and (textbook_sum(u, v, w, @cosines) - volume_squared(@cosines)).abs() <= tolerance
+}
+
+pub spec fn textbook_sum(u: F64, v: F64, w: F64, cosines: [Cosine; 3]) -> F64 {
+  [a, b, g] = cosines
+  (1.0 - a * a) * u * u
+    + (1.0 - b * b) * v * v
+    + (1.0 - g * g) * w * w
+    + 2.0 * ((a * b - g) * u * v + (b * g - a) * v * w + (a * g - b) * u * w)
+}
+
+pub spec fn volume_squared(cosines: [Cosine; 3]) -> F64 {
+  [a, b, g] = cosines
+  1.0 - a * a - b * b - g * g + 2.0 * a * b * g
+}
+
+// Whether b's and c's directions have a length of one, and have the angle α between them.
+spec fn are_axes(cosines: [Cosine; 3], b_y: F64, c_y: F64, c_z: F64) -> Bool {
+  [cos_alpha, c_x, b_x] = cosines
+  1e-5 <= b_y <= 1.01
+    and c_y.abs() <= 1.01
+    and 1e-5 <= c_z <= 1.01
+    and (b_x * b_x + b_y * b_y - 1.0).abs() <= 2e-15
+    and (c_x * c_x + c_y * c_y + c_z * c_z - 1.0).abs() <= 2e-15
+    and (b_x * c_x + b_y * c_y - cos_alpha).abs() <= 2e-15
 }

@@ -51,3 +51,15 @@ test "spacings agree with the triclinic formula" (
   expected = textbook.spacing([a, b, c], [alpha, beta, gamma], triple)
   expect Cell([a, b, c], [alpha, beta, gamma]).spacing(triple).is_near(expected, expected * 1e-11)
 }
+
+test "a cell that's only just not flat still has the right spacings" {
+  // With one oblique angle, the planes across either of its edges are edge × sine apart.
+  (oblique, degrees) = (each(0..3), each(0.002, 179.998))
+  var angles: [Angle; 3] = [90.0, 90.0, 90.0]
+  angles[oblique] = degrees
+  cell = Cell([3.0, 4.0, 5.0], angles)
+  for axis, triple in [hkl(1, 0, 0), hkl(0, 1, 0), hkl(0, 0, 1)] {
+    expected = cell.lengths[axis] * if axis == oblique { 1.0 } else { degrees.to_radians().sin() }
+    expect cell.spacing(triple).is_near(expected, expected * 1e-6)
+  }
+}

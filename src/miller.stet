@@ -11,4 +11,7 @@ pub Hkl is Shown {
 
 pub fn hkl(h: Index, k: Index, l: Index) -> Hkl { Hkl { h, k, l } }
 
+// 0 0 0 is the beam itself, and names no planes.
+pub spec fn Hkl.is_origin(self) -> Bool { @h == 0 and @k == 0 and @l == 0 }
+
 expect "{hkl(1, -10, 0)}" == "1 -10 0"
