@@ -7,7 +7,7 @@ import ./miller { Hkl, Index }
 pub type Length = F64 where 0.001 <= it <= 1_000_000.0, "has to be from 0.001 to 1,000,000 Å"
 pub type Angle = F64 where 0.0 < it < 180.0, "has to be above 0 and below 180 degrees"
 
-type Cosine = F64 where -1.0 <= it <= 1.0
+pub type Cosine = F64 where -1.0 <= it <= 1.0
 
 // A flat cell's squared volume can round to a little above zero, so this much counts as none.
 const flat_volume_squared = 1e-9
@@ -55,7 +55,13 @@ pub fn Cell.new(lengths: [Length; 3], angles: [Angle; 3]) -> Cell {
 fn cosine(degrees: F64) -> Cosine { (90.0 - degrees).to_radians().sin() }
 
 pub fn Cell.has_hexagonal_axes(self) -> Bool {
+  claim if result { @lengths[0] == @lengths[1] and are_hexagonal(@cosines) }
+
   @lengths[0] == @lengths[1] and @angles == [90.0, 90.0, 120.0]
+}
+
+pub spec fn are_hexagonal(cosines: [Cosine; 3]) -> Bool {
+  cosines[0] == 0.0 and cosines[1] == 0.0 and (cosines[2] + 0.5).abs() <= 1e-15
 }
 
 // The distance d between the planes hkl, in ångströms. It's infinite for 0 0 0.
@@ -86,18 +92,24 @@ pub fn Cell.spacing(self, triple: Hkl) -> F64 {
 // the volume V of a cell with edges of 1, and here both sides are multiplied by d²V². The planes
 // also cut each edge into as many parts as its index, and no part can be shorter than d.
 pub spec fn Cell.has_spacing(self, triple: Hkl, d: F64, tolerance: F64) -> Bool {
-  u = F64(triple.h) / @lengths[0] * d
-  v = F64(triple.k) / @lengths[1] * d
-  w = F64(triple.l) / @lengths[2] * d
+  u = share(triple.h, @lengths[0], d)
+  v = share(triple.k, @lengths[1], d)
+  w = share(triple.l, @lengths[2], d)
   1e-26 <= d <= 1e8
-    and u.abs() <= 1.0 + 1e-9
-    and v.abs() <= 1.0 + 1e-9
-    and w.abs() <= 1.0 + 1e-9
+    and u.abs() <= 1.0 + tolerance
+    and v.abs() <= 1.0 + tolerance
+    and w.abs() <= 1.0 + tolerance
     and (textbook_sum(u, v, w, @cosines) - volume_squared(@cosines)).abs() <= tolerance
 }
 
+// How much of an edge's part the spacing is, when the edge is cut into `index` parts.
+pub spec fn share(index: Int, edge: Length, d: F64) -> F64 { F64(index) / edge * d }
+
 pub spec fn textbook_sum(u: F64, v: F64, w: F64, cosines: [Cosine; 3]) -> F64 {
-  [a, b, g] = cosines
+  sum_for_cosines(u, v, w, cosines[0], cosines[1], cosines[2])
+}
+
+pub spec fn sum_for_cosines(u: F64, v: F64, w: F64, a: F64, b: F64, g: F64) -> F64 {
   (1.0 - a * a) * u * u
     + (1.0 - b * b) * v * v
     + (1.0 - g * g) * w * w

@@ -33,6 +33,7 @@ pub type Experiment {
   symmetry: Symmetry,
   bounds: [Bound; 3],
 }
+  claim @symmetry.is_of(@cell)
 
 // There would be more than `max_triples` to search.
 pub data TooManyReflections {}
@@ -73,6 +74,11 @@ pub fn Experiment.families(self) -> List<Family> {
   claim result.all_distinct(family => family.leader)
   claim every family in result {
     every triple in family.members { @symmetry.leader(triple) == family.leader }
+  }
+
+  // A family's spacing is that of every triple in it, by the textbook's equation.
+  claim every family in result {
+    every triple in family.members { @cell.has_spacing(triple, family.spacing, 2e-12) }
   }
 
   // Each family's rings are the ones that Bragg's law gives for its spacing.
@@ -121,6 +127,10 @@ fn Experiment.groups(self) -> Map<Hkl, List<Hkl>> {
     every triple in members { @should_list(triple) and @symmetry.leader(triple) == leader }
   }
 
+  claim every leader, members in result {
+    every triple in members { @cell.has_spacing(triple, @cell.spacing(leader), 2e-12) }
+  }
+
   claim every triple: Hkl {
     if @should_list(triple) {
       any _, members in result { members.has(triple) }
@@ -128,6 +138,12 @@ fn Experiment.groups(self) -> Map<Hkl, List<Hkl>> {
   }
 
   reflections = @reflections()
+  prove every triple in reflections {
+    @cell.has_spacing(triple, @cell.spacing(@symmetry.leader(triple)), 2e-12)
+  } by {
+    symmetry.shares_leaders_spacing(@symmetry, @cell, triple, @symmetry.leader(triple))
+  }
+
   groups = reflections.group_by(triple => @symmetry.leader(triple))
   prove every triple in reflections {
     any _, members in groups { members.has(triple) }

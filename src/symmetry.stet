@@ -1,6 +1,8 @@
 // The lattice's symmetry, which decides the reflections that belong in one family.
 //
 // Families go by symmetry and not by comparing spacings, so rounding can't split or merge them.
+part proofs/symmetry, proofs/axis_swaps, proofs/hexagonal
+
 import ./cell { Cell }
 import ./centring { Centring }
 import ./miller { Hkl, hkl }
@@ -11,20 +13,45 @@ type Operation = [Hkl; 3]
 pub type Symmetry { operations: List<Operation> }
 
 pub fn Symmetry.new(cell: Cell, centring: Centring) -> Symmetry {
+  claim result.is_of(cell)
+
   of_cell = if cell.has_hexagonal_axes() { hexagonal_operations() } else { axis_swaps(cell) }
   Symmetry { operations: of_cell.filter(operation => keeps_centring(operation, centring)) }
+}
+
+// Whether each operation lays the cell's lattice on itself.
+pub spec fn Symmetry.is_of(self, cell: Cell) -> Bool {
+  every operation in @operations { keeps_cell(operation, cell) }
+}
+
+pub spec fn Symmetry.relates(self, triple: Hkl, other: Hkl) -> Bool {
+  other == triple or any operation in @operations { is_image(other, operation, triple) }
 }
 
 // The triple that names the family: of those with the fewest negative indices, the one with the
 // largest h, then k, then l.
 pub fn Symmetry.leader(self, triple: Hkl) -> Hkl {
+  claim @relates(triple, result)
+
   var best = triple
   for operation in @operations {
+    invariant @relates(triple, best)
+
     image = apply(operation, triple)
     if rank(image) > rank(best) { best = image }
   }
 
   best
+}
+
+// A triple's planes are as far apart as its leader's.
+pub proof fn shares_leaders_spacing(symmetry: Symmetry, cell: Cell, triple: Hkl, leader: Hkl) {
+  require symmetry.is_of(cell), not triple.is_origin(), symmetry.relates(triple, leader)
+  claim cell.has_spacing(triple, cell.spacing(leader), 2e-12)
+
+  if symmetry.operations.first_where(each => is_image(leader, each, triple)) is some(operation) {
+    image_has_same_spacing(cell, operation, triple, leader, cell.spacing(leader))
+  }
 }
 
 fn rank(triple: Hkl) -> (Int, Int, Int, Int) {
@@ -40,6 +67,8 @@ fn dot(row: Hkl, triple: Hkl) -> Int { row.h * triple.h + row.k * triple.k + row
 
 // The 24 operations of 6/mmm. They reorder h, k and i = -(h + k), and may negate those or l.
 fn hexagonal_operations() -> List<Operation> {
+  claim every operation in result { is_hexagonal(operation) }
+
   var operations = List<Operation>()
   for sign in [1, -1] {
     rows = [hkl(sign, 0, 0), hkl(0, sign, 0), hkl(-sign, -sign, 0)]
@@ -57,16 +86,29 @@ const orders = [(0, 1, 2), (0, 2, 1), (1, 0, 2), (1, 2, 0), (2, 0, 1), (2, 1, 0)
 
 // Of the 48 ways to reorder and reverse the axes, those that give the same lengths and angles.
 fn axis_swaps(cell: Cell) -> List<Operation> {
+  claim every operation in result { swaps_like_axes(operation, cell) }
+
   (lengths, cosines) = (cell.lengths, cell.cosines)
   var operations = List<Operation>()
   for (a, b, c) in orders {
+    invariant every operation in operations { swaps_like_axes(operation, cell) }
+
     if [lengths[a], lengths[b], lengths[c]] != lengths { continue }
     for x in [1, -1] {
+      invariant every operation in operations { swaps_like_axes(operation, cell) }
+
       for y in [1, -1] {
+        invariant every operation in operations { swaps_like_axes(operation, cell) }
+
         for z in [1, -1] {
+          invariant every operation in operations { swaps_like_axes(operation, cell) }
+
           // Each angle is between the other two axes, so reversing one of those negates its cosine.
           swapped = [F64(y * z) * cosines[a], F64(x * z) * cosines[b], F64(x * y) * cosines[c]]
-          if swapped == cosines { operations.push([axis(a, x), axis(b, y), axis(c, z)]) }
+          if swapped == cosines {
+            proof swap_is_like_axes(cell, a, b, c, x, y, z)
+            operations.push([axis(a, x), axis(b, y), axis(c, z)])
+          }
         }
       }
     }

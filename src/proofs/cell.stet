@@ -44,7 +44,7 @@ proof fn solves_equation(cell: Cell, x: F64, v: F64, w: F64, y: F64, z: F64, d: 
   require identical(z, (w - x * cell.cosines[1] - y * cell.c_along_y) / cell.c_along_z)
   require identical(d, 1.0 / (x * x + y * y + z * z).sqrt())
   claim 1e-26 <= d <= 1e8
-  claim (x * d).abs() <= 1.0 + 1e-9, (v * d).abs() <= 1.0 + 1e-9, (w * d).abs() <= 1.0 + 1e-9
+  claim (x * d).abs() <= 1.0 + 1e-12, (v * d).abs() <= 1.0 + 1e-12, (w * d).abs() <= 1.0 + 1e-12
   claim (textbook_sum(x * d, v * d, w * d, cell.cosines) - volume_squared(cell.cosines)).abs()
     <= 1e-12
 
@@ -65,7 +65,7 @@ proof fn solves_equation(cell: Cell, x: F64, v: F64, w: F64, y: F64, z: F64, d: 
 }
 
 spec fn has_length_one(x: F64, y: F64, z: F64) -> Bool {
-  x.abs() <= 1.0 + 1e-9
+  x.abs() <= 1.0 + 1e-12
     and y.abs() <= 1.01
     and z.abs() <= 1.01
     and (x * x + y * y + z * z - 1.0).abs() <= 4e-15
@@ -144,8 +144,8 @@ proof fn along_c(x: F64, y: F64, z: F64, w: F64, c_x: Cosine, c_y: F64, c_z: F64
 // The Cauchy-Schwarz inequality, for the normal and an axis (p, q, r).
 proof fn part_is_at_most_one(x: F64, y: F64, z: F64, p: F64, q: F64, r: F64) {
   require has_length_one(x, y, z), p.abs() <= 1.01, q.abs() <= 1.01, r.abs() <= 1.01
-  require p * p + q * q + r * r <= 1.0 + 1e-12
-  claim (x * p + y * q + z * r).abs() <= 1.0 + 1e-10
+  require p * p + q * q + r * r <= 1.0 + 1e-14
+  claim (x * p + y * q + z * r).abs() <= 1.0 + 5e-13
 
   rounding.product_is_at_most_mean_square(x, p)
   rounding.product_is_at_most_mean_square(y, q)
@@ -259,4 +259,65 @@ proof fn rest_in_axes(y: F64, z: F64, b_y: F64, c_y: F64, c_z: F64) {
 proof fn add_up(x: F64, y: F64, z: F64, square: F64, volume: F64) {
   require has_length_one(x, y, z), square.abs() <= 1.1, (volume - square).abs() <= 6e-14
   claim (volume * x * x + square * (y * y + z * z) - volume).abs() <= 2e-13
+}
+
+pub proof fn sum_is_near(
+  u: F64,
+  v: F64,
+  w: F64,
+  near_u: F64,
+  near_v: F64,
+  near_w: F64,
+  cosines: [Cosine; 3],
+) {
+  require u.abs() <= 1.01, v.abs() <= 1.01, w.abs() <= 1.01
+  require (u - near_u).abs() <= 2e-15, (v - near_v).abs() <= 2e-15, (w - near_w).abs() <= 2e-15
+  claim (textbook_sum(u, v, w, cosines) - textbook_sum(near_u, near_v, near_w, cosines)).abs()
+    <= 4e-13
+
+  [a, b, g] = cosines
+  terms_are_near(
+    [1.0 - a * a, 1.0 - b * b, 1.0 - g * g, a * b - g, b * g - a, a * g - b],
+    u,
+    v,
+    w,
+    near_u,
+    near_v,
+    near_w,
+  )
+}
+
+spec fn terms(s: [F64; 6], u: F64, v: F64, w: F64) -> F64 {
+  s[0] * u * u + s[1] * v * v + s[2] * w * w + 2.0 * (s[3] * u * v + s[4] * v * w + s[5] * u * w)
+}
+
+proof fn terms_are_near(
+  s: [F64; 6],
+  u: F64,
+  v: F64,
+  w: F64,
+  near_u: F64,
+  near_v: F64,
+  near_w: F64,
+) {
+  require s[0].abs() <= 2.1, s[1].abs() <= 2.1, s[2].abs() <= 2.1
+  require s[3].abs() <= 2.1, s[4].abs() <= 2.1, s[5].abs() <= 2.1
+  require u.abs() <= 1.01, v.abs() <= 1.01, w.abs() <= 1.01
+  require (u - near_u).abs() <= 2e-15, (v - near_v).abs() <= 2e-15, (w - near_w).abs() <= 2e-15
+  claim (terms(s, u, v, w) - terms(s, near_u, near_v, near_w)).abs() <= 4e-13
+
+  term_is_near(s[0], u, u, near_u, near_u)
+  term_is_near(s[1], v, v, near_v, near_v)
+  term_is_near(s[2], w, w, near_w, near_w)
+  term_is_near(s[3], u, v, near_u, near_v)
+  term_is_near(s[4], v, w, near_v, near_w)
+  term_is_near(s[5], u, w, near_u, near_w)
+}
+
+proof fn term_is_near(factor: F64, u: F64, v: F64, near_u: F64, near_v: F64) {
+  require factor.abs() <= 2.1, u.abs() <= 1.01, v.abs() <= 1.01
+  require (u - near_u).abs() <= 2e-15, (v - near_v).abs() <= 2e-15
+  claim (factor * u * v - factor * near_u * near_v).abs() <= 3.5e-14
+
+  rounding.product_of_three_is_near(factor, u, v, factor, near_u, near_v, 2e-15)
 }

@@ -86,6 +86,20 @@ pub proof fn scaled_difference(a: F64, b: F64, scale: F64) {
   }
 }
 
+pub proof fn scaled_sum(a: F64, b: F64, sum: F64, divisor: F64, scale: F64) {
+  require a.abs() <= 2e9,
+    b.abs() <= 2e9,
+    sum == a + b,
+    0.001 <= divisor <= 1e6,
+    1e-26 <= scale <= 1e8
+  require (a / divisor * scale).abs() <= 1.01, (b / divisor * scale).abs() <= 1.01
+  claim (sum / divisor * scale - (a / divisor * scale + b / divisor * scale)).abs() <= 4e-15 by {
+    cases a >= 0.0
+    cases b >= 0.0
+    cases a + b >= 0.0
+  }
+}
+
 pub proof fn product_is_at_most_mean_square(a: F64, b: F64) {
   require a.abs() <= 1.01, b.abs() <= 1.01
   claim 2.0 * (a * b).abs() <= a * a + b * b + 1e-13
