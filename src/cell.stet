@@ -102,6 +102,21 @@ pub spec fn Cell.has_spacing(self, triple: Hkl, d: F64, tolerance: F64) -> Bool 
     and (textbook_sum(u, v, w, @cosines) - volume_squared(@cosines)).abs() <= tolerance
 }
 
+// The fraction by which rounding may move a spacing or a sine. It's 1e-11 in a cell with right
+// angles, and grows as the cell flattens.
+pub spec fn Cell.slack(self) -> F64 { 1e-11 / volume_squared(@cosines) }
+
+// The equation has only one solution, so `has_spacing` pins a spacing down.
+pub proof fn spacing_is_unique(cell: Cell, triple: Hkl, d: F64, other: F64) {
+  require cell.has_spacing(triple, d, 2e-12), cell.has_spacing(triple, other, 2e-12)
+  claim 9e-12 <= cell.slack() <= 0.011
+  claim other * (1.0 - 0.6 * cell.slack()) <= d
+
+  volume_is_at_most_one(cell.cosines)
+  if d < other { smaller_solution_is_near(cell, triple, d, other) }
+  ratio_is_near_one(d, other, volume_squared(cell.cosines))
+}
+
 // How much of an edge's part the spacing is, when the edge is cut into `index` parts.
 pub spec fn share(index: Int, edge: Length, d: F64) -> F64 { F64(index) / edge * d }
 

@@ -1,4 +1,6 @@
 // The powder pattern: every family of reflections that gives a ring.
+part proofs/pattern
+
 import ./bragg { Beam, Doublet }
 import ./cell { Cell }
 import ./centring { Centring, scatters_in_phase }
@@ -34,11 +36,18 @@ pub type Experiment {
   bounds: [Bound; 3],
 }
   claim @symmetry.is_of(@cell)
+  claim reaches(@bounds[0], @cell.lengths[0], @beam)
+    and reaches(@bounds[1], @cell.lengths[1], @beam)
+    and reaches(@bounds[2], @cell.lengths[2], @beam)
 
 // There would be more than `max_triples` to search.
 pub data TooManyReflections {}
 
 pub fn Experiment.new(cell: Cell, centring: Centring, beam: Beam) -> Experiment {
+  claim if succeeds {
+    identical(result.cell, cell) and result.centring == centring and identical(result.beam, beam)
+  }
+
   [a, b, c] = cell.lengths
   (h, k, l) = (index_limit(a, beam), index_limit(b, beam), index_limit(c, beam))
   if (2.0 * h + 1.0) * (2.0 * k + 1.0) * (2.0 * l + 1.0) > F64(max_triples) {
@@ -46,6 +55,9 @@ pub fn Experiment.new(cell: Cell, centring: Centring, beam: Beam) -> Experiment 
   }
 
   bounds = [to_bound(h), to_bound(k), to_bound(l)]
+  proof limit_reaches(bounds[0], a, beam)
+  proof limit_reaches(bounds[1], b, beam)
+  proof limit_reaches(bounds[2], c, beam)
   Experiment { cell, centring, beam, symmetry: Symmetry(cell, centring), bounds }
 }
 
@@ -70,6 +82,19 @@ pub fn Experiment.families(self) -> List<Family> {
     }
   }
 
+  // The same by each triple's own spacing, with no word of the search's bounds or of leaders.
+  claim every triple: Hkl {
+    if @is_reflection(triple) and @sine(triple) <= 1.0 - @cell.slack() {
+      any family in result { family.members.has(triple) }
+    }
+  }
+
+  claim every family in result {
+    every triple in family.members {
+      @is_reflection(triple) and @sine(triple) <= 1.0 + @cell.slack()
+    }
+  }
+
   // No triple is in two families, since each is under its own leader.
   claim result.all_distinct(family => family.leader)
   claim every family in result {
@@ -88,6 +113,7 @@ pub fn Experiment.families(self) -> List<Family> {
       and identical(family.doublet, doublet)
   }
 
+  proof leaders_decide_rightly(self)
   groups = @groups()
   var families = List<Family>()
   for leader, members in groups {
@@ -154,14 +180,20 @@ fn Experiment.groups(self) -> Map<Hkl, List<Hkl>> {
   groups
 }
 
+spec fn Experiment.is_reflection(self, triple: Hkl) -> Bool {
+  scatters_in_phase(@centring, triple) and not triple.is_origin()
+}
+
+// sin θ for Kα1, by Bragg's law.
+spec fn Experiment.sine(self, triple: Hkl) -> F64 { @beam.alpha1 / (2.0 * @cell.spacing(triple)) }
+
 // Within the search's bounds, allowed by the centring, and with a sin θ of at most one for Kα1.
 spec fn Experiment.should_list(self, triple: Hkl) -> Bool {
   triple.h.abs() <= @bounds[0]
     and triple.k.abs() <= @bounds[1]
     and triple.l.abs() <= @bounds[2]
-    and scatters_in_phase(@centring, triple)
-    and not (triple.h == 0 and triple.k == 0 and triple.l == 0)
-    and @beam.alpha1 / (2.0 * @cell.spacing(@symmetry.leader(triple))) <= 1.000_000_000_001
+    and @is_reflection(triple)
+    and @sine(@symmetry.leader(triple)) <= 1.000_000_000_001
 }
 
 // Counts down, so that each family's list starts with its positive indices.

@@ -115,3 +115,22 @@ test "so do cells in unusual settings" (
     expect angles.sum() == 360.0 or angles[2] == angles[0] + angles[1]
   }
 }
+
+// These have indices in the hundreds, or spacings far below their edges.
+test "so do long cells and nearly flat ones" {
+  (lengths, angles): ([Length; 3], [cell.Angle; 3]) = each(
+    ([400.0, 1.1, 0.9], [80.0, 100.0, 65.0]),
+    ([0.9, 400.0, 1.1], [90.0, 90.0, 90.0]),
+    ([1.7, 1.7, 400.0], [90.0, 90.0, 120.0]),
+    ([9.0, 9.0, 9.0], [119.99, 119.99, 119.99]),
+    ([9.0, 9.0, 4.0], [90.0, 90.0, 0.5]),
+  )
+  [a, b, c] = lengths
+  [alpha, beta, gamma] = angles
+  setup = textbook.Setup { lengths: [a, b, c], angles: [alpha, beta, gamma], radius: 1.0 }
+  families = Experiment(Cell(lengths, angles), :primitive, copper).families()
+  expect Set.of(families.flat_map(family => family.members)) == Set.of(setup.reflections())
+  for family in families {
+    expect family.members.all(triple => (setup.spacing(triple) / family.spacing).is_near(1.0, 1e-9))
+  }
+}

@@ -11,6 +11,9 @@ import ./miller { Hkl, hkl }
 type Operation = [Hkl; 3]
 
 pub type Symmetry { operations: List<Operation> }
+  claim every operation in @operations {
+    is_short(operation[0]) and is_short(operation[1]) and is_short(operation[2])
+  }
 
 pub fn Symmetry.new(cell: Cell, centring: Centring) -> Symmetry {
   claim result.is_of(cell)
@@ -31,6 +34,10 @@ pub spec fn Symmetry.relates(self, triple: Hkl, other: Hkl) -> Bool {
 // The triple that names the family: of those with the fewest negative indices, the one with the
 // largest h, then k, then l.
 pub fn Symmetry.leader(self, triple: Hkl) -> Hkl {
+  // Beyond this, h + k might not be an Index.
+  require triple.h.abs() <= 500_000_000, triple.k.abs() <= 500_000_000
+
+  claim never panics
   claim @relates(triple, result)
 
   var best = triple

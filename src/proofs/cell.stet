@@ -321,3 +321,65 @@ proof fn term_is_near(factor: F64, u: F64, v: F64, near_u: F64, near_v: F64) {
 
   rounding.product_of_three_is_near(factor, u, v, factor, near_u, near_v, 2e-15)
 }
+
+proof fn volume_is_at_most_one(cosines: [Cosine; 3]) {
+  claim volume_squared(cosines) <= 1.001
+
+  [a, b, g] = cosines
+  prove (a - b * g) * (a - b * g) >= 0.0
+  prove (1.0 - g * g) * (1.0 - b * b) <= 1.0001
+}
+
+// Scaling d by r scales the sum by r², and both sums are the volume's square.
+proof fn smaller_solution_is_near(cell: Cell, triple: Hkl, d: F64, other: F64) {
+  require cell.has_spacing(triple, d, 2e-12), cell.has_spacing(triple, other, 2e-12), d < other
+  require volume_squared(cell.cosines) <= 1.001
+  claim (1.0 - d / other) * volume_squared(cell.cosines) <= 5e-12
+
+  [a, b, c] = cell.lengths
+  (u, v, w) = (share(triple.h, a, other), share(triple.k, b, other), share(triple.l, c, other))
+  (p, q, s) = (share(triple.h, a, d), share(triple.k, b, d), share(triple.l, c, d))
+  ratio = d / other
+  per_angstrom_range(triple.h, a)
+  per_angstrom_range(triple.k, b)
+  per_angstrom_range(triple.l, c)
+  rounding.rescaled(F64(triple.h) / a, d, other)
+  rounding.rescaled(F64(triple.k) / b, d, other)
+  rounding.rescaled(F64(triple.l) / c, d, other)
+  sum_is_near(p, q, s, u * ratio, v * ratio, w * ratio, cell.cosines)
+  sum_scales(u, v, w, ratio, cell.cosines)
+  scale_is_near_one(
+    ratio,
+    volume_squared(cell.cosines),
+    textbook_sum(u, v, w, cell.cosines),
+    textbook_sum(p, q, s, cell.cosines),
+    textbook_sum(u * ratio, v * ratio, w * ratio, cell.cosines),
+  )
+}
+
+proof fn sum_scales(u: F64, v: F64, w: F64, ratio: F64, cosines: [Cosine; 3]) {
+  require u.abs() <= 1.01, v.abs() <= 1.01, w.abs() <= 1.01, 0.0 <= ratio <= 1.001
+  claim (
+    textbook_sum(u * ratio, v * ratio, w * ratio, cosines)
+      - ratio * ratio * textbook_sum(u, v, w, cosines)
+  ).abs() <= 1e-13
+}
+
+proof fn scale_is_near_one(ratio: F64, volume: F64, sum: F64, smaller_sum: F64, scaled_sum: F64) {
+  require 0.0 <= ratio <= 1.001, 1e-9 <= volume <= 1.001
+  require (sum - volume).abs() <= 2e-12, (smaller_sum - volume).abs() <= 2e-12
+  require (smaller_sum - scaled_sum).abs() <= 4e-13,
+    (scaled_sum - ratio * ratio * sum).abs() <= 1e-13
+  claim (1.0 - ratio) * volume <= 5e-12
+
+  prove ratio * ratio * sum >= volume - 2.6e-12
+  prove ratio * ratio * volume >= volume - 4.7e-12
+  prove (1.0 - ratio) * volume <= 5e-12 by { cases ratio <= 1.0 }
+}
+
+proof fn ratio_is_near_one(d: F64, other: F64, volume: F64) {
+  require 1e-26 <= d <= 1e8, 1e-26 <= other <= 1e8, 1e-9 <= volume <= 1.001
+  require d >= other or (1.0 - d / other) * volume <= 5e-12
+  claim 9e-12 <= 1e-11 / volume <= 0.011
+  claim other * (1.0 - 0.6 * (1e-11 / volume)) <= d
+}

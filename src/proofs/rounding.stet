@@ -100,6 +100,12 @@ pub proof fn scaled_sum(a: F64, b: F64, sum: F64, divisor: F64, scale: F64) {
   }
 }
 
+pub proof fn rescaled(a: F64, scale: F64, larger: F64) {
+  require a.abs() <= 2e12, 1e-26 <= scale <= larger <= 1e8, (a * larger).abs() <= 1.01
+  claim 0.0 <= scale / larger <= 1.001
+  claim (a * scale - a * larger * (scale / larger)).abs() <= 2e-15 by { cases a >= 0.0 }
+}
+
 pub proof fn product_is_at_most_mean_square(a: F64, b: F64) {
   require a.abs() <= 1.01, b.abs() <= 1.01
   claim 2.0 * (a * b).abs() <= a * a + b * b + 1e-13

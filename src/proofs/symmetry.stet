@@ -19,6 +19,14 @@ spec fn times(row: Hkl, triple: Hkl) -> Int {
   row.h * triple.h + row.k * triple.k + row.l * triple.l
 }
 
+// The row picks one index, or adds h and k.
+spec fn is_short(row: Hkl) -> Bool {
+  row.h.abs() <= 1
+    and row.k.abs() <= 1
+    and row.l.abs() <= 1
+    and (row.l == 0 or (row.h == 0 and row.k == 0))
+}
+
 spec fn keeps_cell(operation: Operation, cell: Cell) -> Bool {
   swaps_like_axes(operation, cell)
     or (cell.lengths[0] == cell.lengths[1]
