@@ -25,6 +25,15 @@ pub fn Beam.doublet(self, spacing: F64) -> Doublet? {
     (doublet.alpha2 is not none) == (@alpha2 / (2.0 * spacing) <= 1.000_000_000_001)
   }
 
+  // Each angle is the one that Bragg's law gives, unless Kα2's was held at Kα1's.
+  claim if result is some(doublet) {
+    identical(doublet.alpha1, bragg_angle(@alpha1, spacing))
+      and if doublet.alpha2 is some(theta) {
+        own = bragg_angle(@alpha2, spacing)
+        identical(theta, if own < doublet.alpha1 { doublet.alpha1 } else { own })
+      }
+  }
+
   alpha1 = try angle(@alpha1, spacing)
 
   // asin doesn't promise to keep the order of two sines that differ only in their last bits.
@@ -34,5 +43,9 @@ pub fn Beam.doublet(self, spacing: F64) -> Doublet? {
 
 fn angle(wavelength: Length, spacing: F64) -> F64? {
   if not diffracts(wavelength, spacing) { return none }
+  min(wavelength / (2.0 * spacing), 1.0).asin()
+}
+
+pub spec fn bragg_angle(wavelength: Length, spacing: F64) -> F64 {
   min(wavelength / (2.0 * spacing), 1.0).asin()
 }

@@ -1,7 +1,12 @@
 // The developed film strip, as a PPM picture of it lying on a light box.
+part proofs/film
+
 import shading { Rgb, exp, random, rgb, smoothstep, white }
+import ./bragg { bragg_angle }
 import ./camera { Camera, film_width }
+import ./cell { Length }
 import ./exposure { Exposure }
+import ./pattern { Experiment }
 
 const pixels_per_mm = 10.0
 
@@ -46,4 +51,46 @@ fn color_at(camera: Camera, exposure: Exposure, x: F64, y: F64, grain: F32) -> R
   from_hole = F32(camera.distance_from_hole(x, y))
   half_pixel = F32(0.5 / pixels_per_mm)
   white.mix(film_base * exp(-density), smoothstep(-half_pixel, half_pixel, from_hole))
+}
+
+// A ring is drawn only when its sin θ is at most one: any point that differs from a blank film's is
+// within half a millimetre of such a ring, of a reflection that the centring allows.
+pub proof fn draws_only_real_rings(
+  experiment: Experiment,
+  camera: Camera,
+  x: F64,
+  y: F64,
+  grain: F32,
+) {
+  claim if experiment.families() returns families
+      and color_at(camera, Exposure(camera, families), x, y, grain) returns color
+      and color_at(camera, Exposure(camera, []), x, y, grain) returns blank
+      and not identical(color, blank) {
+    any family in families {
+      is_on_ring(camera, experiment.beam.alpha1, family.spacing, camera.arc_through(x, y))
+        or is_on_ring(camera, experiment.beam.alpha2, family.spacing, camera.arc_through(x, y))
+    }
+  }
+
+  if experiment.families() returns families
+      and color_at(camera, Exposure(camera, families), x, y, grain) returns color
+      and color_at(camera, Exposure(camera, []), x, y, grain) returns blank
+      and not identical(color, blank) {
+    (exposed, unexposed, arc) =
+      (Exposure(camera, families), Exposure(camera, []), camera.arc_through(x, y))
+    exposure.exposed_only_near_rings(exposed, camera, families, arc)
+    exposure.exposed_only_near_rings(unexposed, camera, [], arc)
+    no_exposure_adds_no_density(exposed.at(arc))
+    no_exposure_adds_no_density(unexposed.at(arc))
+    prove exposed.at(arc) != 0.0
+    if families.first_where(each => exposure.has_ring_near(camera, each.doublet, arc, 0.5))
+        is some(family) {
+      doublet_is_on_ring(camera, experiment.beam, family.spacing, family.doublet, arc)
+    }
+  }
+}
+
+spec fn is_on_ring(camera: Camera, wavelength: Length, spacing: F64, arc: F64) -> Bool {
+  wavelength / (2.0 * spacing) <= 1.000_000_000_001
+    and (2.0 * bragg_angle(wavelength, spacing) * camera.radius - arc).abs() <= 0.5
 }

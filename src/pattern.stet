@@ -16,7 +16,7 @@ pub type Family {
   pub readonly spacing: F64,
   pub readonly doublet: Doublet,
 }
-  claim @members.all_distinct(triple => triple)
+  claim not @members.is_empty() and @members.all_distinct(triple => triple)
 
 pub fn Family.multiplicity(self) -> Int {
   // It's the number of distinct triples in the family.
@@ -148,6 +148,7 @@ pub fn Experiment.families(self) -> List<Family> {
 
 // The reflections, under their leaders.
 fn Experiment.groups(self) -> Map<Hkl, List<Hkl>> {
+  claim every _, members in result { not members.is_empty() }
   claim every _, members in result { members.all_distinct(triple => triple) }
   claim every leader, members in result {
     every triple in members { @should_list(triple) and @symmetry.leader(triple) == leader }
