@@ -36,6 +36,14 @@ Options is cli.Cli {
 type Failure = bad_input(Text) | write_failed(Text)
 
 fn set_up(options: Options) -> Experiment {
+  // Each option ends up where its name says.
+  claim if succeeds {
+    (result.cell.lengths[0], result.cell.lengths[1], result.cell.lengths[2]) == options.lengths
+      and (result.cell.angles[0], result.cell.angles[1], result.cell.angles[2]) == options.angles
+      and result.centring == options.centring
+      and (result.beam.alpha1, result.beam.alpha2) == (options.ka1, options.ka2)
+  }
+
   (a, b, c) = options.lengths
   (alpha, beta, gamma) = options.angles
   unit_cell = Cell([a, b, c], [alpha, beta, gamma]) catch _ {
@@ -55,6 +63,22 @@ fn set_up(options: Options) -> Experiment {
 }
 
 fn run(options: Options) {
+  // The film and the list are both of all the cell's families, in the camera that was asked for.
+  claim before film.write_ppm(camera, exposure, _) {
+    camera.radius == options.radius
+      and set_up(options) returns experiment
+      and identical(exposure, Exposure(camera, experiment.families()))
+  }
+
+  claim before listing.write(experiment, camera, families, _) {
+    camera.radius == options.radius
+      and set_up(options) returns asked
+      and identical(experiment, asked)
+      and identical(families, experiment.families())
+  }
+
+  claim if succeeds { film.write_ppm returned _ and listing.write returned _ }
+
   experiment = set_up(options)
   if experiment.centring is :rhombohedral and not experiment.cell.has_hexagonal_axes() {
     io.print_error("debye: warning: R is for hexagonal axes. On rhombohedral axes, use P")
