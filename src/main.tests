@@ -93,17 +93,37 @@ test "bad input is refused, with the reason" with scenarios {
   (changes, reason) = each(
     ("--centring Q", "--centring has to be one of P, A, B, C, I, F and R"),
     ("--lengths 0 3 3", "--lengths: has to be from 0.001"),
+    ("--lengths 3 0.00099 3", "--lengths: has to be from 0.001"),
+    ("--ka2 1000001", "--ka2: has to be from 0.001 to 1,000,000"),
+    ("--angles 90 90 0.0017", "those angles make no cell"),
     ("--angles 90 180 90", "--angles: has to be above 0 and below 180"),
     ("--angles 120 120 120", "those angles make no cell"),
     ("--ka1 nan", "--ka1 has to be a number"),
     ("--ka2 1.5", "--ka2 can't be shorter than --ka1"),
     ("--radius 0", "--radius: has to be from 1 to 10,000 mm"),
+    ("--radius 0.99", "--radius: has to be from 1 to 10,000 mm"),
+    ("--radius 10001", "--radius: has to be from 1 to 10,000 mm"),
+    ("--lengths 104 104 105", "over 20,000,000 triples"),
     ("--lengths 286 286 286", "over 20,000,000 triples"),
   )
   with_tool(() => {
     result = run_iron(changes)
     expect result.exit_code == 2 and result.stdout == "" and result.stderr.contains(reason)
     expect read_file_bytes("film.ppm") is none
+  })
+}
+
+test "input at the ends of its ranges is accepted" with scenarios {
+  (changes, found) = each(
+    ("--lengths 0.001 0.001 0.001 --ka1 0.001 --ka2 0.001", "18 reflections in 2 families"),
+    ("--lengths 1e6 1e6 1e6 --ka1 1e6 --ka2 1e6", "18 reflections in 2 families"),
+    ("--lengths 1e6 0.001 0.001 --ka1 1e6 --ka2 1e6", "2 reflections in 1 family"),
+    ("--lengths 0.001 0.001 0.001 --ka1 1e6 --ka2 1e6", "0 reflections in 0 families"),
+    ("--angles 90 90 0.0019", "20 reflections in 7 families"),
+  )
+  with_tool(() => {
+    result = run_iron("--radius 1 {changes}")
+    expect result.exit_code == 0 and result.stdout.contains("Found   {found}\n")
   })
 }
 

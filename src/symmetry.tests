@@ -20,6 +20,23 @@ test order {
   :triclinic, :primitive    => 2
 }
 
+fn primitive_order(lengths: [Length; 3], angles: [cell.Angle; 3]) -> Int {
+  Symmetry(Cell(lengths, angles), :primitive).operations.size
+}
+
+// Any axis may be the special one, and a cell that's only nearly symmetric has no such symmetry.
+test primitive_order {
+  [2.9, 4.6, 4.6], [90.0, 90.0, 90.0]          => 16
+  [4.6, 2.9, 4.6], [90.0, 90.0, 90.0]          => 16
+  [5.1, 3.3, 4.3], [99.0, 90.0, 90.0]          => 4
+  [5.1, 3.3, 4.3], [90.0, 90.0, 99.0]          => 4
+  [4.7, 4.7, 4.7], [75.0, 105.0, 105.0]        => 12
+  [5.4309, 5.4309, 5.4310], [90.0, 90.0, 90.0] => 16
+  [4.1, 4.1, 4.1], [90.0, 90.0, 90.0001]       => 8
+  [3.2, 3.2001, 5.3], [90.0, 90.0, 120.0]      => 4
+  [3.2, 3.2, 5.3], [90.0, 90.0, 120.0001]      => 8
+}
+
 fn name(shape: Shape, triple: Hkl) -> Text { "{Symmetry(shape.cell(), :primitive).leader(triple)}" }
 
 test name {

@@ -18,3 +18,11 @@ END
 # The strip is 180 mm by 35 mm, at ten pixels to the millimetre.
 [ "$(head -n 3 film.ppm | tr '\n' ' ')" = "P6 1800 350 255 " ]
 [ "$(wc -c < film.ppm)" -eq $((16 + 1800 * 350 * 3)) ]
+
+# Prints the green of the pixel in this column, on the centre line.
+green() { od -An -tu1 -j $((16 + (175 * 1800 + $1) * 3 + 1)) -N 1 film.ppm; }
+
+# The exit hole is 45 mm along. 211 is 41.2 mm beyond it, and there's no ring at 37 mm.
+[ "$(green 450)" -eq 255 ]
+[ "$(green 862)" -lt 32 ]
+[ "$(green 820)" -gt 213 ]
