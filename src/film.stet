@@ -78,6 +78,8 @@ pub proof fn draws_only_real_rings(
       and not identical(color, blank) {
     (exposed, unexposed, arc) =
       (Exposure(camera, families), Exposure(camera, []), camera.arc_through(x, y))
+
+    // The blank film has no exposure here. The other differs from it, so it has some.
     exposure.exposed_only_near_rings(exposed, camera, families, arc)
     exposure.exposed_only_near_rings(unexposed, camera, [], arc)
     no_exposure_adds_no_density(exposed.at(arc))

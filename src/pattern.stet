@@ -55,6 +55,8 @@ pub fn Experiment.new(cell: Cell, centring: Centring, beam: Beam) -> Experiment 
   }
 
   bounds = [to_bound(h), to_bound(k), to_bound(l)]
+
+  // The reason is the same along each axis.
   proof limit_reaches(bounds[0], a, beam)
   proof limit_reaches(bounds[1], b, beam)
   proof limit_reaches(bounds[2], c, beam)
@@ -174,8 +176,6 @@ fn Experiment.groups(self) -> Map<Hkl, List<Hkl>> {
   groups = reflections.group_by(triple => @symmetry.leader(triple))
   prove every triple in reflections {
     any _, members in groups { members.has(triple) }
-  } by {
-    prove groups.get(@symmetry.leader(triple)) is some(members) and members.has(triple)
   }
 
   groups
@@ -206,8 +206,6 @@ fn Experiment.reflections(self) -> List<Hkl> {
   var found = List<Hkl>()
   for h in reverse -max_h..max_h + 1 {
     for k in reverse -max_k..max_k + 1 {
-      invariant found.all_distinct(triple => triple)
-
       for l in reverse -max_l..max_l + 1 {
         invariant every other: Hkl {
           found.has(other)

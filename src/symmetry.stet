@@ -42,8 +42,6 @@ pub fn Symmetry.leader(self, triple: Hkl) -> Hkl {
 
   var best = triple
   for operation in @operations {
-    invariant @relates(triple, best)
-
     image = apply(operation, triple)
     if rank(image) > rank(best) { best = image }
   }
@@ -98,18 +96,10 @@ fn axis_swaps(cell: Cell) -> List<Operation> {
   (lengths, cosines) = (cell.lengths, cell.cosines)
   var operations = List<Operation>()
   for (a, b, c) in orders {
-    invariant every operation in operations { swaps_like_axes(operation, cell) }
-
     if [lengths[a], lengths[b], lengths[c]] != lengths { continue }
     for x in [1, -1] {
-      invariant every operation in operations { swaps_like_axes(operation, cell) }
-
       for y in [1, -1] {
-        invariant every operation in operations { swaps_like_axes(operation, cell) }
-
         for z in [1, -1] {
-          invariant every operation in operations { swaps_like_axes(operation, cell) }
-
           // Each angle is between the other two axes, so reversing one of those negates its cosine.
           swapped = [F64(y * z) * cosines[a], F64(x * z) * cosines[b], F64(x * y) * cosines[c]]
           if swapped == cosines {

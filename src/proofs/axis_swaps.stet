@@ -113,9 +113,6 @@ proof fn swap_keeps_spacing(
   share_of_negative(index_at(triple, a), image.h, x, lengths[a], lengths[0], d)
   share_of_negative(index_at(triple, b), image.k, y, lengths[b], lengths[1], d)
   share_of_negative(index_at(triple, c), image.l, z, lengths[c], lengths[2], d)
-  prove identical(shares[a], share(index_at(triple, a), lengths[a], d)) by { cases a }
-  prove identical(shares[b], share(index_at(triple, b), lengths[b], d)) by { cases b }
-  prove identical(shares[c], share(index_at(triple, c), lengths[c], d)) by { cases c }
   swap_keeps_equation(
     share(image.h, lengths[0], d),
     share(image.k, lengths[1], d),

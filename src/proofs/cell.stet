@@ -78,11 +78,8 @@ proof fn normal_has_length_one(x: F64, y: F64, z: F64, d: F64) {
   claim 1e-26 <= d <= 1e8
   claim has_length_one(x * d, y * d, z * d)
 
-  prove 9e-15 <= x * x + y * y + z * z <= 2e48
-
   inverse_root(x * x + y * y + z * z)
   squares_add_up_to_one(x, y, z, d)
-  parts_are_at_most_one(x * d, y * d, z * d)
 }
 
 proof fn inverse_root(square: F64) {
@@ -98,12 +95,6 @@ proof fn squares_add_up_to_one(x: F64, y: F64, z: F64, d: F64) {
   require ((x * x + y * y + z * z) * d * d - 1.0).abs() <= 1e-15
   claim (x * d).abs() <= 2.0, (y * d).abs() <= 2.0, (z * d).abs() <= 2.0
   claim ((x * d) * (x * d) + (y * d) * (y * d) + (z * d) * (z * d) - 1.0).abs() <= 4e-15
-}
-
-proof fn parts_are_at_most_one(x: F64, y: F64, z: F64) {
-  require x.abs() <= 2.0, y.abs() <= 2.0, z.abs() <= 2.0
-  require (x * x + y * y + z * z - 1.0).abs() <= 4e-15
-  claim has_length_one(x, y, z)
 }
 
 proof fn along_b(x: F64, y: F64, v: F64, b_x: Cosine, b_y: F64, d: F64) {
@@ -147,6 +138,7 @@ proof fn part_is_at_most_one(x: F64, y: F64, z: F64, p: F64, q: F64, r: F64) {
   require p * p + q * q + r * r <= 1.0 + 1e-14
   claim (x * p + y * q + z * r).abs() <= 1.0 + 5e-13
 
+  // Each product is at most the mean of its factors' squares, and those means add up to one.
   rounding.product_is_at_most_mean_square(x, p)
   rounding.product_is_at_most_mean_square(y, q)
   rounding.product_is_at_most_mean_square(z, r)
@@ -305,21 +297,6 @@ proof fn terms_are_near(
   require u.abs() <= 1.01, v.abs() <= 1.01, w.abs() <= 1.01
   require (u - near_u).abs() <= 2e-15, (v - near_v).abs() <= 2e-15, (w - near_w).abs() <= 2e-15
   claim (terms(s, u, v, w) - terms(s, near_u, near_v, near_w)).abs() <= 4e-13
-
-  term_is_near(s[0], u, u, near_u, near_u)
-  term_is_near(s[1], v, v, near_v, near_v)
-  term_is_near(s[2], w, w, near_w, near_w)
-  term_is_near(s[3], u, v, near_u, near_v)
-  term_is_near(s[4], v, w, near_v, near_w)
-  term_is_near(s[5], u, w, near_u, near_w)
-}
-
-proof fn term_is_near(factor: F64, u: F64, v: F64, near_u: F64, near_v: F64) {
-  require factor.abs() <= 2.1, u.abs() <= 1.01, v.abs() <= 1.01
-  require (u - near_u).abs() <= 2e-15, (v - near_v).abs() <= 2e-15
-  claim (factor * u * v - factor * near_u * near_v).abs() <= 3.5e-14
-
-  rounding.product_of_three_is_near(factor, u, v, factor, near_u, near_v, 2e-15)
 }
 
 proof fn volume_is_at_most_one(cosines: [Cosine; 3]) {
@@ -371,10 +348,6 @@ proof fn scale_is_near_one(ratio: F64, volume: F64, sum: F64, smaller_sum: F64, 
   require (smaller_sum - scaled_sum).abs() <= 4e-13,
     (scaled_sum - ratio * ratio * sum).abs() <= 1e-13
   claim (1.0 - ratio) * volume <= 5e-12
-
-  prove ratio * ratio * sum >= volume - 2.6e-12
-  prove ratio * ratio * volume >= volume - 4.7e-12
-  prove (1.0 - ratio) * volume <= 5e-12 by { cases ratio <= 1.0 }
 }
 
 proof fn ratio_is_near_one(d: F64, other: F64, volume: F64) {

@@ -11,7 +11,6 @@ proof fn line_is_a_ring(camera: Camera, families: [Family], lines: [Int], at: In
 
   if range_list(0, lines.size).first_where(each => lines[each] != 0 and (each - at).abs() <= 45)
       is some(centre) {
-    prove any family in families { intensity_at(camera, family, centre) != 0 }
     if families.first_where(each => intensity_at(camera, each, centre) != 0) is some(family) {
       within_reach(camera.arc(family.doublet.alpha1), centre, at)
       if family.doublet.alpha2 is some(theta) { within_reach(camera.arc(theta), centre, at) }

@@ -102,16 +102,12 @@ proof fn third_share_is_at_most_one(u: F64, v: F64, t: F64, w: F64, sum: F64, vo
   require (sum - volume).abs() <= 1e-12, (sum - hexagonal_sum(u, v, t, w)).abs() <= 1e-13
   claim t.abs() <= 1.0 + 1e-12
 
-  prove hexagonal_sum(u, v, t, w) <= 0.75 + 1.2e-12
   prove (u - v) * (u - v) >= 0.0
-  prove t * t <= 1.0 + 1.8e-12
 }
 
 proof fn shares_add_up(h: Index, k: Index, edge: Length, d: F64) {
   require 1e-26 <= d <= 1e8, share(h, edge, d).abs() <= 1.01, share(k, edge, d).abs() <= 1.01
   claim (share(h + k, edge, d) - (share(h, edge, d) + share(k, edge, d))).abs() <= 4e-15
-
-  prove F64(h + k) == F64(h) + F64(k)
 
   rounding.scaled_sum(F64(h), F64(k), F64(h + k), edge, d)
 }
@@ -162,6 +158,7 @@ proof fn matches_one(index: Int, image: Hkl, edge: Length, d: F64) {
     keeps_size(image.k, index, edge, d),
     keeps_size(image.h + image.k, index, edge, d)
 
+  // The reason is the same for each of the three.
   sign_keeps_size(image.h, index, edge, d)
   sign_keeps_size(image.k, index, edge, d)
   sign_keeps_size(image.h + image.k, index, edge, d)
@@ -186,7 +183,7 @@ proof fn sign_keeps_size(index: Int, other: Int, edge: Length, d: F64) {
 
 proof fn near_is_same_size(u: F64, other: F64, is_kept: Bool) {
   require u.abs() <= 1.0 + 1e-12, (u - signed(is_kept, other)).abs() <= 2e-15
-  claim are_same_size(u, other) by { cases is_kept }
+  claim are_same_size(u, other)
 }
 
 proof fn reordering_keeps_hexagonal_sum(

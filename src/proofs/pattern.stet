@@ -61,8 +61,6 @@ proof fn sines_agree(wavelength: Length, own: F64, leaders: F64, slack: F64) {
 proof fn undo_shrinking(sine: F64, slack: F64) {
   require 0.0 <= sine <= 1e33, 9e-12 <= slack <= 0.011, sine * (1.0 - 0.6 * slack) <= 1.0 + 1.1e-12
   claim sine <= 1.0 + slack
-
-  prove sine <= 1.1
 }
 
 proof fn leaders_decide_rightly(experiment: Experiment) {

@@ -20,9 +20,6 @@ pub proof fn product_of_three_is_near(
   require (a - near_a).abs() <= error, (b - near_b).abs() <= error, (c - near_c).abs() <= error
   claim (a * b * c - near_a * near_b * near_c).abs() <= 10.0 * error + 1e-14
 
-  prove (a * b).abs() <= 2.4
-  prove (a * b - near_a * near_b).abs() <= 3.3 * error + 1e-15
-
   last_factor(a * b, c, near_a * near_b, near_c, error)
 }
 
@@ -56,7 +53,7 @@ pub proof fn sum_of_three_is_near(
 
 pub proof fn quotient_range(a: F64, b: F64, limit: F64) {
   require a.abs() <= limit, 1.0 <= limit <= 1e20, 1e-5 <= b <= 1.01
-  claim (a / b).abs() <= 1.1e5 * limit by { cases a >= 0.0 }
+  claim (a / b).abs() <= 1.1e5 * limit
 }
 
 // In the rest, `scale` brings a number of any size down to about one.
@@ -68,10 +65,7 @@ pub proof fn scaled_quotient(a: F64, b: F64, scale: F64) {
 
 pub proof fn scaled_product(a: F64, b: F64, scale: F64) {
   require a.abs() <= 1e19, b.abs() <= 1.01, 1e-26 <= scale <= 1e8, (a * scale).abs() <= 1.01
-  claim (a * b * scale - a * scale * b).abs() <= 1e-15 by {
-    cases a >= 0.0
-    cases b >= 0.0
-  }
+  claim (a * b * scale - a * scale * b).abs() <= 1e-15 by { cases a >= 0.0 }
 
   claim (a * b * scale).abs() <= 1.1
 }
