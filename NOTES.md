@@ -17,7 +17,7 @@
 ## Other rules
 - A sin θ within one part in 10¹² above one is taken as one, since that's rounding.
 - Symmetry is read from the cell exactly as it's given. Edges of 5.4309 and 5.4310 are unequal, and hexagonal symmetry needs a = b and angles of 90, 90 and 120. In an unconventional setting a family may be listed as several with one spacing, and the film is the same.
-- A family is named by its triple with the fewest negative indices, and then the largest h, k and l. Families are listed from the widest spacing down.
+- A family is named by its triple with the fewest negative indices, and then the largest h, k and l. Families are listed from the widest spacing down, and those that share a spacing are in no set order.
 - R is the obverse setting on hexagonal axes, which allows -h + k + l = 3n. On other axes that rule still applies, with a warning.
 - Angles that enclose no volume are refused, and so are those that enclose less than about 0.00003 abc.
 - Lengths and wavelengths are from 0.001 to 1,000,000 Å, and the radius is from 1 to 10,000 mm, so that the arithmetic stays finite and the picture can be made.
@@ -25,4 +25,5 @@
 - The film is in the Straumanis mounting, with holes 5 mm across at a quarter and three quarters of its length. A ring that falls inside a hole is listed but can't be seen.
 - Every line is about 0.2 mm wide, so a larger camera splits doublets sooner. Rings that overlap add up, and the strongest is nearly black.
 - A cell with no rings gives an empty list and a blank film, and is not an error.
+- The film is saved before the list is printed, so it's whole even if the list's reader stops early.
 - `--out` is replaced if it exists, and is left as it was if the save fails.

@@ -25,13 +25,28 @@ The picture is the whole film, 35 mm wide and once around the camera, at 10 pixe
 It exits with 2 for bad input, and with 1 if the film or the list can't be written.
 
 ## What's proved
+These hold for every cell, beam and camera that the command accepts, with the computer's rounding taken into account. They're about runs that finish: that none crashes is only tested.
+
 - Each centring allows exactly the reflections for which its lattice points scatter in phase.
-- Of the triples that are searched, the families hold every allowed one whose sin θ for Kα1 is at most one, and no other, leaving out 0 0 0. That the search goes far enough, and that a triple has its family's spacing, is only tested.
-- A family's multiplicity is the number of distinct triples in it, and no triple is in two families.
-- A family has a Kα2 angle exactly when that sin θ is at most one. Here and above, one part in 10¹² is allowed for rounding.
+- The families hold every allowed triple whose sin θ for Kα1 is at most one, however large its indices, and no other, leaving out 0 0 0. A sine within the slack of one may go either way.
+- A family's spacing is that of every triple in it, by the textbook's triclinic equation, to within the slack.
+- A family's multiplicity is the number of distinct triples in it. No family is empty, and no triple is in two.
+- A family has a Kα2 angle exactly when that sin θ is at most one, with one part in 10¹² allowed for rounding. Both angles are the arcsines that Bragg's law gives.
 - A family's Kα2 angle is never below its Kα1 angle. The code holds it there if rounding would swap them.
+- A ring is drawn only when its sin θ is at most one, with that same allowance. A point's colour differs from a blank film's only if its arc is within 0.5 mm of such a ring, of a listed family.
+- Before the lines are given their width, each ring is at its arc to the nearest 0.01 mm, with an intensity in proportion to its multiplicity, and half as much for Kα2.
+- Once the options are read, each is used as its name says. A run that succeeds has passed all of that cell's families, and that radius, to both the film and the list.
+
+The slack is 10⁻¹¹ / V², where V is the volume that the cell would have with edges of 1. That's one part in 10¹¹ with right angles, and 1% in the flattest cell that's accepted.
+
+The proofs start from the cosines of the cell's angles, and end at the families and at the colour of a point. The claims are beside the code in src/, and the longer arguments are in src/proofs/.
+
+## What's checked as it runs
+- That each option is in its range, and that each cosine is from -1 to 1.
 
 ## What's only tested
-- The spacings, the angles' values, and which triples make a family, against textbook formulas and published values.
-- The printed list, and the order of its families.
-- The picture: arcs are where the listed angles put them and nowhere else, stronger rings are darker, and doublets split at high angle.
+- The values of cosines and arcsines, against published spacings and angles.
+- That a family has all the triples that symmetry makes equivalent, and which of them names it.
+- Reading the options, and the printed list. Its heading, columns, triples and order are compared with the textbook's formulas, for every shape of cell and every centring.
+- The picture: which arc passes through each pixel, that every ring shows, that stronger rings are darker, that doublets split at high angle, and the holes. Eight rows of pixels are compared with the textbook's rings, for every shape of cell and for radii from 1 to 90 mm.
+- The exit codes, the limit on the search's size, and what's kept when the film or the list can't be written.
