@@ -23,6 +23,13 @@ test "multiplicities are the textbook's" {
     == "0 0 3: 2, 1 0 1: 6, 0 1 2: 6, 1 0 4: 6, 1 1 0: 6"
 }
 
+test "a hexagonal cell has them too with γ = 60°, or with b as its sixfold axis" {
+  expect first_lines(Cell([3.2, 3.2, 5.3], [90.0, 90.0, 60.0]), :primitive, 4)
+    == "0 0 1: 2, 1 1 0: 6, 0 0 2: 2, 1 1 1: 12"
+  expect first_lines(Cell([3.2, 5.3, 3.2], [90.0, 120.0, 90.0]), :primitive, 4)
+    == "0 1 0: 2, 1 0 0: 6, 0 2 0: 2, 1 1 0: 12"
+}
+
 test "333 and 511 share a ring, but are two families" {
   families = Experiment(cube(4.05), :all_faces, copper).families()
   sharing = families.filter(family => family.spacing.is_near(4.05 / 27.0.sqrt(), 1e-9))
