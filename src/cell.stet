@@ -9,6 +9,10 @@ pub type Angle = F64 where 0.0 < it < 180.0, "has to be above 0 and below 180 de
 
 pub type Cosine = F64 where -1.0 <= it <= 1.0
 
+// One of the three axes, and which way it points.
+pub type Position = Int where 0 <= it <= 2
+pub type Sign = Int where it == 1 or it == -1
+
 // A flat cell's squared volume can round to a little above zero, so this much counts as none.
 const flat_volume_squared = 1e-9
 
@@ -54,14 +58,37 @@ pub fn Cell.new(lengths: [Length; 3], angles: [Angle; 3]) -> Cell {
 // This goes by the sine so that a right angle gives exactly zero.
 fn cosine(degrees: F64) -> Cosine { (90.0 - degrees).to_radians().sin() }
 
+// The usual setting, which is the one that R centring is defined on.
 pub fn Cell.has_hexagonal_axes(self) -> Bool {
-  claim if result { @lengths[0] == @lengths[1] and are_hexagonal(@cosines) }
-
   @lengths[0] == @lengths[1] and @angles == [90.0, 90.0, 120.0]
 }
 
-pub spec fn are_hexagonal(cosines: [Cosine; 3]) -> Bool {
-  cosines[0] == 0.0 and cosines[1] == 0.0 and (cosines[2] + 0.5).abs() <= 1e-15
+// Where a hexagonal cell has the axes that are usually a, b and c. If a and b meet at 60°, then b
+// has to be reversed to give the usual 120°, and its sign is -1.
+pub data HexagonalSetting { a: Position, b: Position, c: Position, b_sign: Sign }
+  where a != b and b != c and a != c
+
+pub fn Cell.hexagonal_setting(self) -> HexagonalSetting? {
+  claim if result is some(setting) { @is_hexagonal_in(setting) }
+
+  for (a, b, c) in [(0, 1, 2), (1, 2, 0), (2, 0, 1)] {
+    if @lengths[a] != @lengths[b] or @cosines[a] != 0.0 or @cosines[b] != 0.0 { continue }
+    if @cosines[c] == cosine(120.0) { return HexagonalSetting { a, b, c, b_sign: 1 } }
+    if @cosines[c] == cosine(60.0) { return HexagonalSetting { a, b, c, b_sign: -1 } }
+  }
+
+  none
+}
+
+pub spec fn Cell.is_hexagonal_in(self, setting: HexagonalSetting) -> Bool {
+  HexagonalSetting { a, b, c, b_sign } = setting
+  @lengths[a] == @lengths[b] and are_hexagonal(@cosines[a], @cosines[b], @cosines[c], b_sign)
+}
+
+pub spec fn are_hexagonal(alpha: Cosine, beta: Cosine, gamma: Cosine, b_sign: Sign) -> Bool {
+  alpha == 0.0
+    and beta == 0.0
+    and (if b_sign == 1 { gamma + 0.5 } else { gamma - 0.5 }).abs() <= 1e-15
 }
 
 // The distance d between the planes hkl, in ångströms. It's infinite for 0 0 0.

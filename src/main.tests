@@ -131,6 +131,7 @@ test "R on any but hexagonal axes gets a warning" with scenarios {
   with_tool(() => {
     warned = run_iron("--centring R --angles 57 57 57")
     expect warned.exit_code == 0 and warned.stderr.contains("On rhombohedral axes, use P")
+    expect run_iron("--centring R --angles 90 90 60").stderr == warned.stderr
     expect run_iron("--centring R --angles 90 90 120").stderr == ""
   })
 }

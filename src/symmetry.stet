@@ -3,7 +3,7 @@
 // Families go by symmetry and not by comparing spacings, so rounding can't split or merge them.
 part proofs/symmetry, proofs/axis_swaps, proofs/hexagonal
 
-import ./cell { Cell }
+import ./cell { Cell, HexagonalSetting }
 import ./centring { Centring }
 import ./miller { Hkl, hkl }
 
@@ -18,7 +18,7 @@ pub type Symmetry { operations: List<Operation> }
 pub fn Symmetry.new(cell: Cell, centring: Centring) -> Symmetry {
   claim result.is_of(cell)
 
-  of_cell = if cell.has_hexagonal_axes() { hexagonal_operations() } else { axis_swaps(cell) }
+  of_cell = cell.hexagonal_setting().map(hexagonal_operations) else axis_swaps(cell)
   Symmetry { operations: of_cell.filter(operation => keeps_centring(operation, centring)) }
 }
 
@@ -34,8 +34,10 @@ pub spec fn Symmetry.relates(self, triple: Hkl, other: Hkl) -> Bool {
 // The triple that names the family: of those with the fewest negative indices, the one with the
 // largest h, then k, then l.
 pub fn Symmetry.leader(self, triple: Hkl) -> Hkl {
-  // Beyond this, h + k might not be an Index.
-  require triple.h.abs() <= 500_000_000, triple.k.abs() <= 500_000_000
+  // Beyond this, the sum of two indices might not be an Index.
+  require triple.h.abs() <= 500_000_000,
+    triple.k.abs() <= 500_000_000,
+    triple.l.abs() <= 500_000_000
 
   claim never panics
   claim @relates(triple, result)
@@ -70,22 +72,43 @@ fn apply(operation: Operation, triple: Hkl) -> Hkl {
 
 fn dot(row: Hkl, triple: Hkl) -> Int { row.h * triple.h + row.k * triple.k + row.l * triple.l }
 
-// The 24 operations of 6/mmm. They reorder h, k and i = -(h + k), and may negate those or l.
-fn hexagonal_operations() -> List<Operation> {
-  claim every operation in result { is_hexagonal(operation) }
+// The 24 operations of 6/mmm. In the usual setting they reorder h, k and i = -(h + k), and may
+// negate those or l.
+fn hexagonal_operations(setting: HexagonalSetting) -> List<Operation> {
+  claim every operation in result { is_hexagonal(operation, setting) }
 
   var operations = List<Operation>()
   for sign in [1, -1] {
-    rows = [hkl(sign, 0, 0), hkl(0, sign, 0), hkl(-sign, -sign, 0)]
+    rows = [(sign, 0), (0, sign), (-sign, -sign)]
     for (first, second, _) in orders {
       for l_sign in [1, -1] {
-        operations.push([rows[first], rows[second], hkl(0, 0, l_sign)])
+        operations.push(in_setting(setting, rows[first], rows[second], l_sign))
       }
     }
   }
 
   operations
 }
+
+// Takes an operation in the usual setting, by the h and k of its first two rows and the sign that
+// it gives to l, and moves each row and column to its own axis.
+fn in_setting(
+  setting: HexagonalSetting,
+  first: (Int, Int),
+  second: (Int, Int),
+  l_sign: Int,
+) -> Operation {
+  HexagonalSetting { a, b, c, b_sign } = setting
+  var rows = [[0; 3]; 3]
+  rows[a][a] = first.0
+  rows[a][b] = first.1 * b_sign
+  rows[b][a] = second.0 * b_sign
+  rows[b][b] = second.1
+  rows[c][c] = l_sign
+  [to_row(rows[0]), to_row(rows[1]), to_row(rows[2])]
+}
+
+fn to_row(entries: [Int; 3]) -> Hkl { hkl(entries[0], entries[1], entries[2]) }
 
 const orders = [(0, 1, 2), (0, 2, 1), (1, 0, 2), (1, 2, 0), (2, 0, 1), (2, 1, 0)]
 

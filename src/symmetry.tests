@@ -31,6 +31,9 @@ test primitive_order {
   [5.1, 3.3, 4.3], [99.0, 90.0, 90.0]          => 4
   [5.1, 3.3, 4.3], [90.0, 90.0, 99.0]          => 4
   [4.7, 4.7, 4.7], [75.0, 105.0, 105.0]        => 12
+  [5.3, 3.2, 3.2], [120.0, 90.0, 90.0]         => 24
+  [3.2, 5.3, 3.2], [90.0, 60.0, 90.0]          => 24
+  [3.2, 3.2, 5.3], [90.0, 120.0, 90.0]         => 4
   [5.4309, 5.4309, 5.4310], [90.0, 90.0, 90.0] => 16
   [4.1, 4.1, 4.1], [90.0, 90.0, 90.0001]       => 8
   [3.2, 3.2001, 5.3], [90.0, 90.0, 120.0]      => 4

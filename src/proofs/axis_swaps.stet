@@ -1,8 +1,6 @@
 // Reordering and reversing the axes keeps a spacing, if it gives the same edges and angles.
 part of symmetry
 
-type Position = Int where 0 <= it <= 2
-
 // Each row picks a different axis, and the edges and angles that result are the cell's own.
 spec fn swaps_like_axes(operation: Operation, cell: Cell) -> Bool {
   (a, b, c) = (position(operation[0]), position(operation[1]), position(operation[2]))

@@ -1,115 +1,224 @@
-// The operations of 6/mmm keep a spacing on hexagonal axes.
+// The operations of 6/mmm keep a spacing on hexagonal axes, in any setting.
 part of symmetry
 
-// The first two rows and their sum are each h, k or h + k, with either sign.
-spec fn is_hexagonal(operation: Operation) -> Bool {
-  [first, second, third] = operation
-  first.l == 0
-    and second.l == 0
-    and third.h == 0
-    and third.k == 0
-    and third.l.abs() == 1
-    and is_in_hexagon(first.h, first.k)
-    and is_in_hexagon(second.h, second.k)
-    and is_in_hexagon(first.h + second.h, first.k + second.k)
+// The four indices that a triple or a row has in the usual setting, if signs are ignored.
+spec data Hkil { h: Int, k: Int, i: Int, l: Int }
+
+spec fn four_indices(triple: Hkl, setting: HexagonalSetting) -> Hkil {
+  (h, k) = (index_at(triple, setting.a), index_at(triple, setting.b))
+  Hkil { h, k, i: h + with_sign(setting.b_sign, k), l: index_at(triple, setting.c) }
+}
+
+// In the usual setting, the first two rows and their sum are each h, k or h + k, with either sign.
+spec fn is_hexagonal(operation: Operation, setting: HexagonalSetting) -> Bool {
+  HexagonalSetting { a, b, c, b_sign } = setting
+  (first, second, third) = (operation[a], operation[b], operation[c])
+  (first_h, first_k) = (index_at(first, a), with_sign(b_sign, index_at(first, b)))
+  (second_h, second_k) = (with_sign(b_sign, index_at(second, a)), index_at(second, b))
+  index_at(first, c) == 0
+    and index_at(second, c) == 0
+    and index_at(third, a) == 0
+    and index_at(third, b) == 0
+    and index_at(third, c).abs() == 1
+    and is_in_hexagon(first_h, first_k)
+    and is_in_hexagon(second_h, second_k)
+    and is_in_hexagon(first_h + second_h, first_k + second_k)
 }
 
 spec fn is_in_hexagon(h: Int, k: Int) -> Bool { h.abs() <= 1 and k.abs() <= 1 and h + k != 0 }
 
-// Whether h, k and h + k are the image's in some order, and l is too, if signs are ignored.
-spec fn is_turned(triple: Hkl, image: Hkl) -> Bool {
-  (h, k, i) = (triple.h.abs(), triple.k.abs(), (triple.h + triple.k).abs())
-  (p, q, r) = (image.h.abs(), image.k.abs(), (image.h + image.k).abs())
-  triple.l.abs() == image.l.abs()
+// Whether h, k and i are the image's in some order, and l is too, if signs are ignored.
+spec fn is_turned(own: Hkil, image: Hkil) -> Bool {
+  (h, k, i) = (own.h.abs(), own.k.abs(), own.i.abs())
+  (p, q, r) = (image.h.abs(), image.k.abs(), image.i.abs())
+  own.l.abs() == image.l.abs()
     and ((h == p and ((k == q and i == r) or (k == r and i == q)))
       or (h == q and ((k == p and i == r) or (k == r and i == p)))
       or (h == r and ((k == p and i == q) or (k == q and i == p))))
 }
 
-proof fn turn_reorders_indices(operation: Operation, triple: Hkl, image: Hkl) {
-  require is_hexagonal(operation), is_image(image, operation, triple)
-  claim is_turned(triple, image)
+proof fn turn_reorders_indices(
+  operation: Operation,
+  setting: HexagonalSetting,
+  triple: Hkl,
+  image: Hkl,
+) {
+  require is_hexagonal(operation, setting), is_image(image, operation, triple)
+  claim is_turned(four_indices(triple, setting), four_indices(image, setting)) by {
+    cases setting.a
+    cases setting.b
+    cases setting.b_sign == 1
+  }
 }
 
-proof fn turn_keeps_spacing(cell: Cell, triple: Hkl, image: Hkl, d: F64) {
-  require cell.lengths[0] == cell.lengths[1], are_hexagonal(cell.cosines), is_turned(triple, image)
+spec fn shares_of(cell: Cell, triple: Hkl, d: F64) -> [F64; 3] {
+  [
+    share(triple.h, cell.lengths[0], d),
+    share(triple.k, cell.lengths[1], d),
+    share(triple.l, cell.lengths[2], d),
+  ]
+}
+
+proof fn shares_in_setting(cell: Cell, setting: HexagonalSetting, triple: Hkl, d: F64) {
+  require cell.is_hexagonal_in(setting)
+
+  spec (shares, indices) = (shares_of(cell, triple, d), four_indices(triple, setting))
+  claim identical(shares[setting.a], share(indices.h, cell.lengths[setting.a], d))
+  claim identical(shares[setting.b], share(indices.k, cell.lengths[setting.a], d))
+  claim identical(shares[setting.c], share(indices.l, cell.lengths[setting.c], d))
+
+  prove identical(cell.lengths[setting.a], cell.lengths[setting.b])
+}
+
+proof fn turn_keeps_spacing(
+  cell: Cell,
+  setting: HexagonalSetting,
+  triple: Hkl,
+  image: Hkl,
+  d: F64,
+) {
+  require cell.is_hexagonal_in(setting),
+    is_turned(four_indices(triple, setting), four_indices(image, setting))
   require cell.has_spacing(image, d, 1e-12)
   claim cell.has_spacing(triple, d, 2e-12)
 
-  [a, b, c] = cell.lengths
-  prove identical(a, b)
-  (u, v, w) = (share(image.h, a, d), share(image.k, a, d), share(image.l, c, d))
-  t = share(image.h + image.k, a, d)
-  shares_add_up(image.h, image.k, a, d)
-  sum_on_hexagonal_axes(u, v, t, w, cell.cosines)
-  third_share_is_at_most_one(
-    u,
-    v,
-    t,
-    w,
-    textbook_sum(u, v, w, cell.cosines),
-    volume_squared(cell.cosines),
-  )
+  (a, c) = (cell.lengths[setting.a], cell.lengths[setting.c])
+  (turned, shares) = (four_indices(image, setting), shares_of(cell, image, d))
+  (u, v, t, w) =
+    (share(turned.h, a, d), share(turned.k, a, d), share(turned.i, a, d), share(turned.l, c, d))
+  sum = textbook_sum(shares[0], shares[1], shares[2], cell.cosines)
+  shares_in_setting(cell, setting, image, d)
+  prove u.abs() <= 1.0 + 1e-12, v.abs() <= 1.0 + 1e-12, w.abs() <= 1.0 + 1e-12
+  shares_add_up(turned.h, turned.k, setting.b_sign, a, d)
+  sum_on_hexagonal_axes(cell, setting, shares, t)
+  third_share_is_at_most_one(u, v, setting.b_sign == 1, t, w, sum, volume_squared(cell.cosines))
 
-  (own_u, own_v, own_w) = (share(triple.h, a, d), share(triple.k, a, d), share(triple.l, c, d))
-  own_t = share(triple.h + triple.k, a, d)
-  turn_reorders_shares(triple, image, a, c, d)
+  (own, own_shares) = (four_indices(triple, setting), shares_of(cell, triple, d))
+  (own_u, own_v, own_t, own_w) =
+    (share(own.h, a, d), share(own.k, a, d), share(own.i, a, d), share(own.l, c, d))
+  turn_reorders_shares(own, turned, a, c, d)
   reordering_keeps_hexagonal_sum(u, v, t, w, own_u, own_v, own_t, own_w)
-  shares_add_up(triple.h, triple.k, a, d)
-  sum_on_hexagonal_axes(own_u, own_v, own_t, own_w, cell.cosines)
+  shares_in_setting(cell, setting, triple, d)
+  prove own_u.abs() <= 1.0 + 2e-12, own_v.abs() <= 1.0 + 2e-12, own_w.abs() <= 1.0 + 2e-12
+  prove own_shares[0].abs() <= 1.0 + 2e-12,
+    own_shares[1].abs() <= 1.0 + 2e-12,
+    own_shares[2].abs() <= 1.0 + 2e-12
+  shares_add_up(own.h, own.k, setting.b_sign, a, d)
+  sum_on_hexagonal_axes(cell, setting, own_shares, own_t)
   short_chain(
     volume_squared(cell.cosines),
-    textbook_sum(u, v, w, cell.cosines),
+    sum,
     hexagonal_sum(u, v, t, w),
     hexagonal_sum(own_u, own_v, own_t, own_w),
-    textbook_sum(own_u, own_v, own_w, cell.cosines),
+    textbook_sum(own_shares[0], own_shares[1], own_shares[2], cell.cosines),
   )
 }
 
 proof fn short_chain(volume: F64, a: F64, b: F64, c: F64, d: F64) {
   require volume.abs() <= 10.0, (a - volume).abs() <= 1e-12
-  require (a - b).abs() <= 1e-13, (b - c).abs() <= 1e-13, (d - c).abs() <= 1e-13
+  require (a - b).abs() <= 2e-13, (b - c).abs() <= 1e-13, (d - c).abs() <= 2e-13
   claim (d - volume).abs() <= 2e-12
 }
 
-// On hexagonal axes, the textbook's sum treats h, k and h + k alike.
+// On hexagonal axes, the textbook's sum treats h, k and i alike.
 spec fn hexagonal_sum(u: F64, v: F64, t: F64, w: F64) -> F64 {
   (u * u + v * v + t * t) / 2.0 + 0.75 * (w * w)
 }
 
-proof fn sum_on_hexagonal_axes(u: F64, v: F64, t: F64, w: F64, cosines: [Cosine; 3]) {
-  require are_hexagonal(cosines), are_small(u, v, w), (t - (u + v)).abs() <= 4e-15
-  claim (textbook_sum(u, v, w, cosines) - hexagonal_sum(u, v, t, w)).abs() <= 1e-13
-  claim (volume_squared(cosines) - 0.75).abs() <= 1e-14
+proof fn sum_on_hexagonal_axes(cell: Cell, setting: HexagonalSetting, shares: [F64; 3], t: F64) {
+  spec (u, v, w) = (shares[setting.a], shares[setting.b], shares[setting.c])
 
-  sum_for_hexagonal_cosines(u, v, w, cosines[0], cosines[1], cosines[2])
-  square_of_third(u, v, t)
+  require cell.is_hexagonal_in(setting), are_small(shares[0], shares[1], shares[2])
+  require (t - (u + signed(setting.b_sign == 1, v))).abs() <= 8e-15
+
+  claim (
+    textbook_sum(shares[0], shares[1], shares[2], cell.cosines) - hexagonal_sum(u, v, t, w)
+  ).abs() <= 2e-13
+  claim (volume_squared(cell.cosines) - 0.75).abs() <= 1e-14 by {
+    cases setting.c
+    cases setting.b_sign == 1
+  }
+
+  HexagonalSetting { a, b, c, b_sign } = setting
+  cosines = cell.cosines
+  reordering_keeps_sum(shares, cosines, a, b, c)
+  sum_for_hexagonal_cosines(u, v, t, w, cosines[a], cosines[b], cosines[c], b_sign)
+  two_steps(
+    textbook_sum(shares[0], shares[1], shares[2], cosines),
+    sum_for_cosines(u, v, w, cosines[a], cosines[b], cosines[c]),
+    hexagonal_sum(u, v, t, w),
+  )
 }
 
-proof fn sum_for_hexagonal_cosines(u: F64, v: F64, w: F64, a: F64, b: F64, g: F64) {
-  require are_small(u, v, w), a == 0.0, b == 0.0, (g + 0.5).abs() <= 1e-15
-  claim (sum_for_cosines(u, v, w, a, b, g) - (u * u + v * v + u * v + 0.75 * (w * w))).abs()
-    <= 3e-14
+proof fn two_steps(a: F64, b: F64, c: F64) {
+  require c.abs() <= 10.0, (b - a).abs() <= 1e-13, (b - c).abs() <= 9e-14
+  claim (a - c).abs() <= 2e-13
 }
 
-proof fn square_of_third(u: F64, v: F64, t: F64) {
-  require u.abs() <= 1.01, v.abs() <= 1.01, (t - (u + v)).abs() <= 4e-15
-  claim (u * u + v * v + u * v - (u * u + v * v + t * t) / 2.0).abs() <= 3e-14
+proof fn sum_for_hexagonal_cosines(
+  u: F64,
+  v: F64,
+  t: F64,
+  w: F64,
+  a: Cosine,
+  b: Cosine,
+  g: Cosine,
+  sign: Sign,
+) {
+  require are_small(u, v, w),
+    are_hexagonal(a, b, g, sign),
+    (t - (u + signed(sign == 1, v))).abs() <= 8e-15
+  claim (sum_for_cosines(u, v, w, a, b, g) - hexagonal_sum(u, v, t, w)).abs() <= 9e-14 by {
+    cases sign == 1
+  }
+
+  prove (
+    sum_for_cosines(u, v, w, a, b, g) - (u * u + v * v + signed(sign == 1, u * v) + 0.75 * (w * w))
+  ).abs() <= 3e-14 by {
+    cases sign == 1
+  }
+
+  square_of_third(u, v, sign == 1, t)
 }
 
-proof fn third_share_is_at_most_one(u: F64, v: F64, t: F64, w: F64, sum: F64, volume: F64) {
-  require are_small(u, v, w), (t - (u + v)).abs() <= 4e-15, (volume - 0.75).abs() <= 1e-14
-  require (sum - volume).abs() <= 1e-12, (sum - hexagonal_sum(u, v, t, w)).abs() <= 1e-13
-  claim t.abs() <= 1.0 + 1e-12
+proof fn square_of_third(u: F64, v: F64, is_kept: Bool, t: F64) {
+  require u.abs() <= 1.01, v.abs() <= 1.01, (t - (u + signed(is_kept, v))).abs() <= 8e-15
+  claim (u * u + v * v + signed(is_kept, u * v) - (u * u + v * v + t * t) / 2.0).abs() <= 4e-14 by {
+    cases is_kept
+  }
+}
+
+proof fn third_share_is_at_most_one(
+  u: F64,
+  v: F64,
+  is_kept: Bool,
+  t: F64,
+  w: F64,
+  sum: F64,
+  volume: F64,
+) {
+  require are_small(u, v, w),
+    (t - (u + signed(is_kept, v))).abs() <= 8e-15,
+    (volume - 0.75).abs() <= 1e-14
+  require (sum - volume).abs() <= 1e-12, (sum - hexagonal_sum(u, v, t, w)).abs() <= 2e-13
+  claim t.abs() <= 1.0 + 1e-12 by { cases is_kept }
 
   prove (u - v) * (u - v) >= 0.0
+  prove (u + v) * (u + v) >= 0.0
 }
 
-proof fn shares_add_up(h: Index, k: Index, edge: Length, d: F64) {
-  require 1e-26 <= d <= 1e8, share(h, edge, d).abs() <= 1.01, share(k, edge, d).abs() <= 1.01
-  claim (share(h + k, edge, d) - (share(h, edge, d) + share(k, edge, d))).abs() <= 4e-15
+proof fn shares_add_up(h: Index, k: Index, sign: Sign, edge: Length, d: F64) {
+  require 1e-26 <= d <= 1e8, share(h, edge, d).abs() <= 1.001, share(k, edge, d).abs() <= 1.001
+  claim (
+    share(h + with_sign(sign, k), edge, d)
+      - (share(h, edge, d) + signed(sign == 1, share(k, edge, d)))
+  ).abs() <= 8e-15 by {
+    cases sign == 1
+  }
 
-  rounding.scaled_sum(F64(h), F64(k), F64(h + k), edge, d)
+  usual_k = with_sign(sign, k)
+  share_of_negative(usual_k, k, sign, edge, edge, d)
+  rounding.scaled_sum(F64(h), F64(usual_k), F64(h + usual_k), edge, d)
 }
 
 spec fn are_same_size(share: F64, other: F64) -> Bool {
@@ -128,40 +237,38 @@ spec fn are_reordered(u: F64, v: F64, t: F64, p: F64, q: F64, r: F64) -> Bool {
         or (are_same_size(v, q) and are_same_size(u, r))))
 }
 
-proof fn turn_reorders_shares(triple: Hkl, image: Hkl, a: Length, c: Length, d: F64) {
-  require is_turned(triple, image), 1e-26 <= d <= 1e8
+spec fn are_bounded(indices: Hkil) -> Bool {
+  max(indices.h.abs(), indices.k.abs()) <= 2_000_000_000
+    and max(indices.i.abs(), indices.l.abs()) <= 2_000_000_000
+}
 
-  spec (u, v, t) = (share(image.h, a, d), share(image.k, a, d), share(image.h + image.k, a, d))
+proof fn turn_reorders_shares(own: Hkil, image: Hkil, a: Length, c: Length, d: F64) {
+  require is_turned(own, image), are_bounded(own), are_bounded(image), 1e-26 <= d <= 1e8
+
+  spec (u, v, t) = (share(image.h, a, d), share(image.k, a, d), share(image.i, a, d))
 
   require u.abs() <= 1.0 + 1e-12, v.abs() <= 1.0 + 1e-12, t.abs() <= 1.0 + 1e-12
   require share(image.l, c, d).abs() <= 1.0 + 1e-12
 
-  claim are_reordered(
-    u,
-    v,
-    t,
-    share(triple.h, a, d),
-    share(triple.k, a, d),
-    share(triple.h + triple.k, a, d),
-  )
-  claim are_same_size(share(image.l, c, d), share(triple.l, c, d))
+  claim are_reordered(u, v, t, share(own.h, a, d), share(own.k, a, d), share(own.i, a, d))
+  claim are_same_size(share(image.l, c, d), share(own.l, c, d))
 
-  matches_one(triple.h, image, a, d)
-  matches_one(triple.k, image, a, d)
-  matches_one(triple.h + triple.k, image, a, d)
-  sign_keeps_size(image.l, triple.l, c, d)
+  matches_one(own.h, image, a, d)
+  matches_one(own.k, image, a, d)
+  matches_one(own.i, image, a, d)
+  sign_keeps_size(image.l, own.l, c, d)
 }
 
-proof fn matches_one(index: Int, image: Hkl, edge: Length, d: F64) {
-  require index.abs() <= 2_000_000_000, 1e-26 <= d <= 1e8
+proof fn matches_one(index: Int, image: Hkil, edge: Length, d: F64) {
+  require index.abs() <= 2_000_000_000, are_bounded(image), 1e-26 <= d <= 1e8
   claim keeps_size(image.h, index, edge, d),
     keeps_size(image.k, index, edge, d),
-    keeps_size(image.h + image.k, index, edge, d)
+    keeps_size(image.i, index, edge, d)
 
   // The reason is the same for each of the three.
   sign_keeps_size(image.h, index, edge, d)
   sign_keeps_size(image.k, index, edge, d)
-  sign_keeps_size(image.h + image.k, index, edge, d)
+  sign_keeps_size(image.i, index, edge, d)
 }
 
 spec fn keeps_size(index: Int, other: Int, edge: Length, d: F64) -> Bool {

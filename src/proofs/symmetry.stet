@@ -2,12 +2,11 @@
 part of symmetry
 
 import ../cell {
-  Cosine, Length, are_hexagonal, share, sum_for_cosines, textbook_sum, volume_squared,
+  Cosine, Length, Position, Sign, are_hexagonal, share, sum_for_cosines, textbook_sum,
+  volume_squared,
 }
 import ../miller { Index }
 import ./rounding
-
-type Sign = Int where it == 1 or it == -1
 
 spec fn is_image(image: Hkl, operation: Operation, triple: Hkl) -> Bool {
   image.h == times(operation[0], triple)
@@ -19,19 +18,17 @@ spec fn times(row: Hkl, triple: Hkl) -> Int {
   row.h * triple.h + row.k * triple.k + row.l * triple.l
 }
 
-// The row picks one index, or adds h and k.
+// The row picks one index, or adds two.
 spec fn is_short(row: Hkl) -> Bool {
   row.h.abs() <= 1
     and row.k.abs() <= 1
     and row.l.abs() <= 1
-    and (row.l == 0 or (row.h == 0 and row.k == 0))
+    and (row.h == 0 or row.k == 0 or row.l == 0)
 }
 
 spec fn keeps_cell(operation: Operation, cell: Cell) -> Bool {
   swaps_like_axes(operation, cell)
-    or (cell.lengths[0] == cell.lengths[1]
-      and are_hexagonal(cell.cosines)
-      and is_hexagonal(operation))
+    or (cell.hexagonal_setting() is some(setting) and is_hexagonal(operation, setting))
 }
 
 proof fn image_has_same_spacing(cell: Cell, operation: Operation, triple: Hkl, image: Hkl, d: F64) {
@@ -48,9 +45,9 @@ proof fn image_has_same_spacing(cell: Cell, operation: Operation, triple: Hkl, i
     if cell.has_spacing(image, d, 1e-12) {
       swap_keeps_spacing(cell, triple, image, d, a, b, c, x, y, z)
     }
-  } else {
-    turn_reorders_indices(operation, triple, image)
-    if cell.has_spacing(image, d, 1e-12) { turn_keeps_spacing(cell, triple, image, d) }
+  } else if cell.hexagonal_setting() is some(setting) {
+    turn_reorders_indices(operation, setting, triple, image)
+    if cell.has_spacing(image, d, 1e-12) { turn_keeps_spacing(cell, setting, triple, image, d) }
   }
 }
 
