@@ -30,6 +30,11 @@ test "a hexagonal cell has them too with γ = 60°, or with b as its sixfold axi
     == "0 1 0: 2, 1 0 0: 6, 0 2 0: 2, 1 1 0: 12"
 }
 
+test "a rhombohedral cell has them too with an axis reversed, though its angles aren't whole" {
+  siderite = Cell([5.8, 5.8, 5.8], [47.7, 132.3, 132.3])
+  expect first_lines(siderite, :primitive, 3) == "-1 1 1: 2, 1 0 0: 6, 0 1 1: 6"
+}
+
 test "333 and 511 share a ring, but are two families" {
   families = Experiment(cube(4.05), :all_faces, copper).families()
   sharing = families.filter(family => family.spacing.is_near(4.05 / 27.0.sqrt(), 1e-9))
