@@ -5,7 +5,7 @@ import ./miller { Hkl, hkl }
 import ./pattern { Experiment }
 import ./samples { copper }
 
-// The angles are in thousandths of a degree, so that 180° less one is exactly what she would type.
+// The angles are in millionths of a degree, so that 180° less one is exactly what she would type.
 data Axes { lengths: [Length; 3], angles: [Int; 3] }
 
 // Repeating these gives all 48 ways to name and point the axes.
@@ -17,7 +17,10 @@ fn Change.of_axes(self, axes: Axes) -> Axes {
   match self {
     :swap_a_and_b => Axes { lengths: [b, a, c], angles: [beta, alpha, gamma] }
     :cycle => Axes { lengths: [b, c, a], angles: [beta, gamma, alpha] }
-    :reverse_a => Axes { lengths: [a, b, c], angles: [alpha, 180_000 - beta, 180_000 - gamma] }
+    :reverse_a => Axes {
+      lengths: [a, b, c],
+      angles: [alpha, 180_000_000 - beta, 180_000_000 - gamma],
+    }
   }
 }
 
@@ -32,7 +35,7 @@ fn Change.of_triple(self, triple: Hkl) -> Hkl {
 
 fn families(axes: Axes, centring: Centring) -> List<List<Hkl>> {
   [alpha, beta, gamma] = axes.angles
-  cell = Cell(axes.lengths, [F64(alpha) / 1000.0, F64(beta) / 1000.0, F64(gamma) / 1000.0])
+  cell = Cell(axes.lengths, [F64(alpha) / 1e6, F64(beta) / 1e6, F64(gamma) / 1e6])
   Experiment(cell, centring, copper).families().map(family => family.members)
 }
 
@@ -48,7 +51,7 @@ fn expect_same_families(axes: Axes, centring: Centring) {
   }
 }
 
-fn corner() -> Int { each(60_000, 75_000, 90_000, 105_000, 120_000) }
+fn corner() -> Int { each(60, 75, 90, 105, 120) * 1_000_000 }
 
 test "naming or pointing the axes another way changes no family" {
   lengths: [Length; 3] = each([2.9, 2.9, 2.9], [2.9, 2.9, 1.9], [2.9, 1.9, 2.9], [1.9, 2.9, 2.9])
@@ -56,4 +59,17 @@ test "naming or pointing the axes another way changes no family" {
 
   // These are the centrings that treat all three axes alike.
   for centring in [Centring.primitive, :body, :all_faces] { expect_same_families(axes, centring) }
+}
+
+type Whole = Int where 1 <= it <= 179
+type Millionths = Int where 0 <= it <= 999_999
+
+test "nor does it when the angles have decimals, however they round" (
+  whole: [Whole; 2],
+  decimals: [Millionths; 2],
+) {
+  equal = whole[0] * 1_000_000 + decimals[0]
+  for gamma in [equal, whole[1] * 1_000_000 + decimals[1], 90_000_000] {
+    expect_same_families(Axes { lengths: [2.9; 3], angles: [equal, equal, gamma] }, :primitive)
+  }
 }
