@@ -17,7 +17,7 @@
 
 ## Other rules
 - A sin θ within one part in 10¹² above one is taken as one, since that's rounding.
-- Symmetry is read from the cell exactly as it's given. Edges of 5.4309 and 5.4310 are unequal, and hexagonal symmetry needs two equal edges at 120° or 60°, with the third square to both. The order and direction of the axes make no difference.
+- Symmetry is read from the cell exactly as it's given, with angles taken to twelve decimal places. Edges of 5.4309 and 5.4310 are unequal, and hexagonal symmetry needs two equal edges at 120° or 60°, with the third square to both. The order and direction of the axes make no difference.
 - A family is named by its triple with the fewest negative indices, and then the largest h, k and l. Families are listed from the widest spacing down, and those that share a spacing are in no set order.
 - R is the obverse setting on hexagonal axes with a = b and γ = 120°, which allows -h + k + l = 3n. On other axes that rule still applies, with a warning.
 - Angles that enclose no volume are refused, and so are those that enclose less than about 0.00003 abc.

@@ -55,8 +55,13 @@ pub fn Cell.new(lengths: [Length; 3], angles: [Angle; 3]) -> Cell {
   Cell { lengths, angles, cosines, sin_gamma, c_along_y, c_along_z }
 }
 
-// This goes by the sine so that a right angle gives exactly zero.
-fn cosine(degrees: F64) -> Cosine { (90.0 - degrees).to_radians().sin() }
+// Symmetry is found by comparing cosines, so a right angle has to give exactly zero, and two angles
+// that add up to 180° exact opposites. As floats, 47.7 and 132.3 aren't quite the same distance
+// from 90, but to twelve places they are.
+fn cosine(degrees: F64) -> Cosine {
+  short_of_right = ((90.0 - degrees) * 1e12).round() / 1e12
+  short_of_right.to_radians().sin()
+}
 
 // The usual setting, which is the one that R centring is defined on.
 pub fn Cell.has_hexagonal_axes(self) -> Bool {
