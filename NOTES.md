@@ -27,4 +27,4 @@
 - Every line is about 0.2 mm wide, so a larger camera splits doublets sooner. Rings that overlap add up, and the strongest is nearly black.
 - A cell with no rings gives an empty list and a blank film, and is not an error.
 - The film is saved before the list is printed, so it's whole even if the list's reader stops early.
-- `--out` is replaced if it exists, and is left as it was if the save fails.
+- `--out` is replaced if it exists, and is left as it was if the save fails. It's refused if it's the file that the list is going to. A pipe that's given both gets the film and then the list.

@@ -80,6 +80,10 @@ fn run(options: Options) {
   claim if succeeds { film.write_ppm returned _ and listing.write returned _ }
 
   experiment = set_up(options)
+  if is_lists_file(options.out.path()) {
+    fail Failure.bad_input("--out is the file that the list is going to: give each its own")
+  }
+
   if experiment.centring is :rhombohedral and not experiment.cell.has_hexagonal_axes() {
     io.print_error("debye: warning: R is for hexagonal axes. On rhombohedral axes, use P")
   }
@@ -96,6 +100,12 @@ fn run(options: Options) {
   io.with_stdout(add => listing.write(experiment, camera, families, add)) catch e {
     fail Failure.write_failed("the list is incomplete: {e}")
   }
+}
+
+// A pipe or a device can take both the film and the list, but saving to a file replaces it. If
+// either can't be looked at, that's left for its write to report.
+fn is_lists_file(path: Path) -> Bool {
+  (io.stat(path)?.kind is some(:file) and io.is_same_file(path, "/dev/stdout")) catch _ { false }
 }
 
 fn report_error(exit_code: u8, message: Str) -> u8 {
