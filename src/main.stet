@@ -79,6 +79,13 @@ fn run(options: Options) {
 
   claim if succeeds { film.write_ppm returned _ and listing.write returned _ }
 
+  // The film is saved where --out says, and not over the list.
+  claim before io.save_or_print(path, _) {
+    identical(path, some(options.out.path())) and is_lists_file(options.out.path()) returned false
+  }
+
+  claim if succeeds { io.save_or_print returned _ }
+
   experiment = set_up(options)
   if is_lists_file(options.out.path()) {
     fail Failure.bad_input("--out is the file that the list is going to: give each its own")
