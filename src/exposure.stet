@@ -23,6 +23,10 @@ pub type Exposure { levels: List<F32> }
 pub fn Exposure.new(camera: Camera, families: [Family]) -> Exposure {
   claim result.shows_only(camera, families)
 
+  // The lines that are given their width are those of all the families.
+  claim before broaden(lines) { lines == intensities(camera, families) }
+  claim broaden returned _
+
   lines = intensities(camera, families)
   var levels = broaden(lines)
   prove every at in 0..lines.size {
@@ -77,6 +81,9 @@ pub proof fn exposed_only_near_rings(
 fn intensities(camera: Camera, families: [Family]) -> List<Int> {
   claim result.size <= 4_000_000
 
+  // No ring is past the last sample.
+  claim every family in families { fits(camera, family.doublet, result.size) }
+
   // Every ring is there, in proportion to its multiplicity, with Kα1 twice as strong as Kα2.
   claim every at, total in result {
     total == families.sum(family => intensity_at(camera, family, at))
@@ -84,6 +91,7 @@ fn intensities(camera: Camera, families: [Family]) -> List<Int> {
 
   var totals = List.filled(sample_at(camera.arc(pi / 2.0)) + 1, 0)
   for done, family in families {
+    invariant every each in families[..done] { fits(camera, each.doublet, totals.size) }
     invariant every at, total in totals {
       total == families[..done].sum(each => intensity_at(camera, each, at))
     }
@@ -102,6 +110,15 @@ spec fn intensity_at(camera: Camera, family: Family, at: Int) -> Int {
   first = falls_on(camera.arc(family.doublet.alpha1), at)
   second = family.doublet.alpha2 is some(theta) and falls_on(camera.arc(theta), at)
   (if first { 2 * family.members.size } else { 0 }) + (if second { family.members.size } else { 0 })
+}
+
+spec fn fits(camera: Camera, doublet: Doublet, samples: Int) -> Bool {
+  has_sample(camera.arc(doublet.alpha1), samples)
+    and if doublet.alpha2 is some(theta) { has_sample(camera.arc(theta), samples) }
+}
+
+spec fn has_sample(arc: F64, samples: Int) -> Bool {
+  (arc * 100.0).round().to_int() is some(nearest) and 0 <= nearest < samples
 }
 
 // Whether this is the sample nearest to the arc.
