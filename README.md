@@ -22,7 +22,7 @@ The list starts with the cell and the camera, and goes on like this:
 
 The picture is the whole film, 35 mm wide and once around the camera, at 10 pixels to the millimetre. Print it at 254 dpi to lay it beside the real one. The exit hole is on the left, and the entry hole, with the doublets around it, is on the right. Darkness shows multiplicity alone, so compare where the rings are: a real crystal's atoms weaken some and remove others.
 
-It exits with 2 for bad input, and with 1 if the film or the list can't be written.
+It exits with 2 for bad input, and with 1 if the film or the list can't be written. If the list's reader stops early, as `head` does, it ends quietly with 141.
 
 ## What's proved
 These hold for every cell, beam and camera that the command accepts, with the computer's rounding taken into account. They're about runs that finish: that none crashes is only tested.
@@ -35,7 +35,7 @@ These hold for every cell, beam and camera that the command accepts, with the co
 - A family's Kα2 angle is never below its Kα1 angle. The code holds it there if rounding would swap them.
 - A ring is drawn only when its sin θ is at most one, with that same allowance. A point's colour differs from a blank film's only if its arc is within 0.5 mm of such a ring, of a listed family.
 - Before the lines are given their width, each ring is at its arc to the nearest 0.01 mm, with an intensity in proportion to its multiplicity, and half as much for Kα2.
-- Once the options are read, each is used as its name says. A run that succeeds has passed all of that cell's families, and that radius, to both the film and the list.
+- Once the options are read, each is used as its name says. A run that succeeds has passed all of that cell's families, and that radius, to both the film and the list, and has saved to `--out`.
 
 The slack is 10⁻¹¹ / V², where V is the volume that the cell would have with edges of 1. That's one part in 10¹¹ with right angles, and 1% in the flattest cell that's accepted.
 
@@ -46,7 +46,7 @@ The proofs start from the cosines of the cell's angles, and end at the families 
 
 ## What's only tested
 - The values of cosines and arcsines, against published spacings and angles.
-- That a family has all the triples that symmetry makes equivalent, and which of them names it.
+- That a family has all the triples that symmetry makes equivalent, however the axes are named and pointed, and which of them names it.
 - Reading the options, and the printed list. Its heading, columns, triples and order are compared with the textbook's formulas, for every shape of cell and every centring.
-- The picture: which arc passes through each pixel, that every ring shows, that stronger rings are darker, that doublets split at high angle, and the holes. Eight rows of pixels are compared with the textbook's rings, for every shape of cell and for radii from 1 to 90 mm.
-- The exit codes, the limit on the search's size, and what's kept when the film or the list can't be written.
+- The picture: which arc passes through each pixel, that every ring with over 2% of the strongest's exposure shows, that stronger rings are darker, that doublets split at high angle, and the holes. Eight rows of pixels are compared with the textbook's rings, for every shape of cell and for radii from 1 to 90 mm.
+- The exit codes, the limit on the search's size, telling whether `--out` is the list's file, and what's kept when the film or the list can't be written.
