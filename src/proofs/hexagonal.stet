@@ -44,11 +44,7 @@ proof fn turn_reorders_indices(
   image: Hkl,
 ) {
   require is_hexagonal(operation, setting), is_image(image, operation, triple)
-  claim is_turned(four_indices(triple, setting), four_indices(image, setting)) by {
-    cases setting.a
-    cases setting.b
-    cases setting.b_sign == 1
-  }
+  claim is_turned(four_indices(triple, setting), four_indices(image, setting))
 }
 
 spec fn shares_of(cell: Cell, triple: Hkl, d: F64) -> [F64; 3] {
@@ -66,8 +62,6 @@ proof fn shares_in_setting(cell: Cell, setting: HexagonalSetting, triple: Hkl, d
   claim identical(shares[setting.a], share(indices.h, cell.lengths[setting.a], d))
   claim identical(shares[setting.b], share(indices.k, cell.lengths[setting.a], d))
   claim identical(shares[setting.c], share(indices.l, cell.lengths[setting.c], d))
-
-  prove identical(cell.lengths[setting.a], cell.lengths[setting.b])
 }
 
 proof fn turn_keeps_spacing(
@@ -183,9 +177,7 @@ proof fn sum_for_hexagonal_cosines(
 
 proof fn square_of_third(u: F64, v: F64, is_kept: Bool, t: F64) {
   require u.abs() <= 1.01, v.abs() <= 1.01, (t - (u + signed(is_kept, v))).abs() <= 8e-15
-  claim (u * u + v * v + signed(is_kept, u * v) - (u * u + v * v + t * t) / 2.0).abs() <= 4e-14 by {
-    cases is_kept
-  }
+  claim (u * u + v * v + signed(is_kept, u * v) - (u * u + v * v + t * t) / 2.0).abs() <= 4e-14
 }
 
 proof fn third_share_is_at_most_one(
@@ -201,7 +193,7 @@ proof fn third_share_is_at_most_one(
     (t - (u + signed(is_kept, v))).abs() <= 8e-15,
     (volume - 0.75).abs() <= 1e-14
   require (sum - volume).abs() <= 1e-12, (sum - hexagonal_sum(u, v, t, w)).abs() <= 2e-13
-  claim t.abs() <= 1.0 + 1e-12 by { cases is_kept }
+  claim t.abs() <= 1.0 + 1e-12
 
   prove (u - v) * (u - v) >= 0.0
   prove (u + v) * (u + v) >= 0.0
