@@ -20,7 +20,11 @@ The list starts with the cell and the camera, and goes on like this:
 
 θ1 and θ2 are the Bragg angles for Kα1 and Kα2. An arc is the ring's distance from the centre of the exit hole, along the middle of the film. A `-` means that Kα2's sin θ is above one, so it has no ring.
 
+Families go by the symmetry of the cell as you give it, and the cell isn't searched for symmetry that its axes hide. If you want the textbook's multiplicities, give the conventional cell. Aluminium's primitive cell (2.863 2.863 2.863, 60 60 60, P) lists its first ring as families of 6 and 2, where the cubic cell above has one of 8.
+
 The picture is the whole film, 35 mm wide and once around the camera, at 10 pixels to the millimetre. Print it at 254 dpi to lay it beside the real one. The exit hole is on the left, and the entry hole, with the doublets around it, is on the right. Darkness shows multiplicity alone, so compare where the rings are: a real crystal's atoms weaken some and remove others.
+
+Darkness is relative to the strongest ring. In a cell of about 40 Å or more, the low-angle rings can be too faint to see, so go by the list.
 
 It exits with 2 for bad input, and with 1 if the film or the list can't be written. If the list's reader stops early, as `head` does, it ends quietly with 141.
 
