@@ -56,16 +56,23 @@ pub fn Cell.new(lengths: [Length; 3], angles: [Angle; 3]) -> Cell {
 }
 
 // Symmetry is found by comparing cosines, so a right angle has to give exactly zero, and two angles
-// that add up to 180° exact opposites. As floats, 47.7 and 132.3 aren't quite the same distance
-// from 90, but to twelve places they are.
-fn cosine(degrees: F64) -> Cosine {
-  short_of_right = ((90.0 - degrees) * 1e12).round() / 1e12
-  short_of_right.to_radians().sin()
-}
+// that add up to 180° exact opposites.
+fn cosine(degrees: F64) -> Cosine { short_of_right(degrees).to_radians().sin() }
+
+// 90° less the angle, to twelve decimal places. As floats, 47.7 and 132.3 aren't quite the same
+// distance from 90, but to twelve places they are.
+fn short_of_right(degrees: F64) -> F64 { ((90.0 - degrees) * 1e12).round() / 1e12 }
 
 // The usual setting, which is the one that R centring is defined on.
 pub fn Cell.has_hexagonal_axes(self) -> Bool {
-  @lengths[0] == @lengths[1] and @angles == [90.0, 90.0, 120.0]
+  @lengths[0] == @lengths[1]
+    and is_same_angle(@angles[0], 90.0)
+    and is_same_angle(@angles[1], 90.0)
+    and is_same_angle(@angles[2], 120.0)
+}
+
+fn is_same_angle(angle: Angle, other: Angle) -> Bool {
+  short_of_right(angle) == short_of_right(other)
 }
 
 // Where a hexagonal cell has the axes that are usually a, b and c. If a and b meet at 60°, then b

@@ -36,6 +36,37 @@ test "a flat cell is refused, however its cosines round" {
   expect Cell([3.0, 4.0, 5.0], [10.1, 20.2, 30.3]) fails ImpossibleAngles {}
 }
 
+fn are_hexagonal_axes(lengths: [Length; 3], angles: [Angle; 3]) -> Bool {
+  Cell(lengths, angles).has_hexagonal_axes()
+}
+
+// Edges are compared exactly, and angles to twelve decimal places.
+test are_hexagonal_axes {
+  [4.99, 4.99, 17.06], [90.0, 90.0, 120.0]                         => true
+  [4.99, 4.99, 4.99], [90.0, 90.0, 120.0]                          => true
+  [4.99, 4.99, 17.06], [90.0, 90.0, 120.00000000000001]            => true
+  [4.99, 4.99, 17.06], [89.9999999999996, 90.0000000000004, 120.0] => true
+  [4.99, 4.99, 17.06], [90.0, 90.0, 119.9999999999996]             => true
+  [4.99, 4.99, 17.06], [90.0, 90.0, 120.0000000000006]             => false
+  [4.99, 4.99, 17.06], [90.0, 90.0, 119.9999999999994]             => false
+  [4.99, 4.99, 17.06], [90.0000000000006, 90.0, 120.0]             => false
+  [4.99, 4.99, 17.06], [90.0, 89.9999999999994, 120.0]             => false
+  [4.99, 4.990000000000001, 17.06], [90.0, 90.0, 120.0]            => false
+  [4.99, 4.99, 17.06], [90.0, 90.0, 60.0]                          => false
+  [4.99, 4.99, 4.99], [120.0, 90.0, 90.0]                          => false
+  [4.99, 4.99, 4.99], [90.0, 120.0, 90.0]                          => false
+}
+
+test "the axes are hexagonal exactly when the symmetry is found in the usual setting" {
+  // This goes through every float that's near the angle.
+  var angles: [Angle; 3] = [90.0, 90.0, 120.0]
+  at = each(0..3)
+  angles[at] += F64(each(-80..=80)) * 1e-14
+  cell = Cell([4.99, 4.99, 17.06], angles)
+  expect cell.has_hexagonal_axes()
+    == (cell.hexagonal_setting() == HexagonalSetting { a: 0, b: 1, c: 2, b_sign: 1 })
+}
+
 // Any three of these make a cell.
 type Oblique = Int where 61 <= it <= 119
 
