@@ -10,6 +10,8 @@ Build it with `stet build`, which writes tmp/main. For aluminium in copper radia
 
 Lengths and wavelengths are in ångströms, angles in degrees and the radius in millimetres. Take care to give the radius: a "57.3 mm camera" is usually named for its diameter. The centring is P, A, B, C, I, F or R.
 
+R needs hexagonal axes, with a equal to b and angles of 90, 90 and 120 to twelve decimal places, and is refused on any others. Give a cell on rhombohedral axes as P. So calcite is either `4.99 4.99 17.06`, `90 90 120` and R, or `6.375 6.375 6.375`, `46.08 46.08 46.08` and P.
+
 The list starts with the cell and the camera, and goes on like this:
 
     family                d/Å       θ1/°       θ2/°    arc1/mm    arc2/mm       mult

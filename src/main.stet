@@ -52,6 +52,12 @@ fn set_up(options: Options) -> Experiment {
     )
   }
 
+  if options.centring is :rhombohedral and not unit_cell.has_hexagonal_axes() {
+    fail Failure.bad_input(
+      "R needs hexagonal axes, with a = b and angles of 90, 90 and 120: a cell on rhombohedral axes is given as P"
+    )
+  }
+
   Experiment(unit_cell, options.centring, Beam {
     alpha1: options.ka1,
     alpha2: options.ka2,
@@ -89,10 +95,6 @@ fn run(options: Options) {
   experiment = set_up(options)
   if is_lists_file(options.out.path()) {
     fail Failure.bad_input("--out is the file that the list is going to: give each its own")
-  }
-
-  if experiment.centring is :rhombohedral and not experiment.cell.has_hexagonal_axes() {
-    io.print_error("debye: warning: R is for hexagonal axes. On rhombohedral axes, use P")
   }
 
   camera = Camera { radius: options.radius }

@@ -21,16 +21,21 @@ fn expect_as_in_textbook(setup: Setup) {
   result = run_command(
     "--lengths {a} {b} {c} --angles {alpha} {beta} {gamma} --centring {setup.centring} --ka1 {setup.ka1} --ka2 {setup.ka2} --radius {setup.radius} -o film.ppm"
   )
-  expect result.exit_code == 0
+  expect result.exit_code == 0 and result.stderr == ""
   expect_list(result.stdout, setup)
   expect_film(read_file_bytes("film.ppm") else panic("no film was saved"), setup)
 }
 
 // No two edges or angles are equal, so a mix-up of the axes changes the answer.
-test "each centring of a triclinic cell is as in the textbook" with scenarios {
-  (centring, radius) =
-    each(("P", 4.0), ("A", 4.5), ("B", 5.0), ("C", 5.5), ("I", 6.0), ("F", 6.5), ("R", 7.0))
+test "each centring of a triclinic cell but R is as in the textbook" with scenarios {
+  (centring, radius) = each(("P", 4.0), ("A", 4.5), ("B", 5.0), ("C", 5.5), ("I", 6.0), ("F", 6.5))
   setup = Setup { lengths: [1.7, 2.1, 2.6], angles: [77.0, 98.5, 107.3], centring, radius }
+  with_tool(() => expect_as_in_textbook(setup))
+}
+
+test "so is R on hexagonal axes, with angles that are right to twelve places" with scenarios {
+  angles = each([90.0, 90.0, 120.0], [90.00000000000001, 89.9999999999996, 120.0000000000004])
+  setup = Setup { lengths: [2.6, 2.6, 5.9], angles, centring: "R", radius: 7.0 }
   with_tool(() => expect_as_in_textbook(setup))
 }
 
@@ -127,12 +132,116 @@ test "input at the ends of its ranges is accepted" with scenarios {
   })
 }
 
-test "R on any but hexagonal axes gets a warning" with scenarios {
+// Calcite's cell, in settings that R isn't defined on, and slightly off the one that it is.
+fn unfit_for_r() -> Str {
+  each(
+    "--lengths 6.375 6.375 6.375 --angles 46.08 46.08 46.08",
+    "--lengths 4.99 4.99 17.06 --angles 90 90 60",
+    "--lengths 17.06 4.99 4.99 --angles 120 90 90",
+    "--lengths 4.99 17.06 4.99 --angles 90 120 90",
+    "--lengths 4.99 4.991 17.06 --angles 90 90 120",
+    "--lengths 4.99 4.99 17.06 --angles 90.0001 90 120",
+    "--lengths 4.99 4.99 17.06 --angles 90 89.9999 120",
+    "--lengths 4.99 4.99 17.06 --angles 90 90 120.0001",
+    "--lengths 4.99 4.99 17.06 --angles 90 90 120.000000000001",
+  )
+}
+
+test "R on any but hexagonal axes is refused, and --out is left alone" with scenarios {
+  changes = "{unfit_for_r()} --centring R"
+  refused = CommandResult {
+    exit_code: 2,
+    stderr: "debye: R needs hexagonal axes, with a = b and angles of 90, 90 and 120: a cell on rhombohedral axes is given as P\n",
+  }
+
   with_tool(() => {
-    warned = run_iron("--centring R --angles 57 57 57")
-    expect warned.exit_code == 0 and warned.stderr.contains("On rhombohedral axes, use P")
-    expect run_iron("--centring R --angles 90 90 60").stderr == warned.stderr
-    expect run_iron("--centring R --angles 90 90 120").stderr == ""
+    expect run_iron(changes) == refused
+    expect read_file_bytes("film.ppm") is none
+
+    write_file("film.ppm", "old")
+    expect run_iron(changes) == refused
+    expect read_file_bytes("film.ppm") is some(kept) and kept == "old".bytes
+  })
+}
+
+test "the other centrings are accepted on those axes" with scenarios {
+  changes = "{unfit_for_r()} --centring {each("P", "A", "B", "C", "I", "F")}"
+  with_tool(() => {
+    result = run_iron("{changes} --radius 1")
+    expect result.exit_code == 0 and result.stderr == ""
+  })
+}
+
+const chromium = "--ka1 2.2897 --ka2 2.293606"
+
+test "R on hexagonal axes is listed, even with γ as a fitting program prints it" with scenarios {
+  gamma = each("120", "120.00000000000001")
+  expected = """
+    Cell    a = 3.4646, b = 3.4646, c = 6.677 Å; α = 90°, β = 90°, γ = {gamma}°; centring R
+    Beam    Kα1 = 2.2897 Å, Kα2 = 2.293606 Å
+    Camera  radius 28.65 mm
+    Found   56 reflections in 9 families
+
+    family                d/Å       θ1/°       θ2/°    arc1/mm    arc2/mm       mult
+    \{1 0 1}           2.73680     24.728     24.773      24.73      24.78          6
+        (1 0 1) (1 -1 -1) (0 1 -1) (0 -1 1) (-1 1 1) (-1 0 -1)
+    \{0 1 2}           2.23160     30.865     30.923      30.87      30.93          6
+        (1 0 -2) (1 -1 2) (0 1 2) (0 -1 -2) (-1 1 -2) (-1 0 2)
+    \{0 0 3}           2.22567     30.956     31.015      30.96      31.02          2
+        (0 0 3) (0 0 -3)
+    \{1 1 0}           1.73230     41.367     41.453      41.37      41.46          6
+        (2 -1 0) (1 1 0) (1 -2 0) (-1 2 0) (-1 -1 0) (-2 1 0)
+    \{0 2 1}           1.46372     51.458     51.581      51.46      51.58          6
+        (2 0 -1) (2 -2 1) (0 2 1) (0 -2 -1) (-2 2 -1) (-2 0 1)
+    \{1 0 4}           1.45870     51.706     51.830      51.71      51.83          6
+        (1 0 4) (1 -1 -4) (0 1 -4) (0 -1 4) (-1 1 4) (-1 0 -4)
+    \{2 0 2}           1.36840     56.786     56.936      56.79      56.94          6
+        (2 0 2) (2 -2 -2) (0 2 -2) (0 -2 2) (-2 2 2) (-2 0 -2)
+    \{1 1 3}           1.36703     56.874     57.024      56.88      57.03         12
+        (2 -1 3) (2 -1 -3) (1 1 3) (1 1 -3) (1 -2 3) (1 -2 -3) (-1 2 3) (-1 2 -3)
+        (-1 -1 3) (-1 -1 -3) (-2 1 3) (-2 1 -3)
+    \{0 1 5}           1.22002     69.782     70.049      69.79      70.05          6
+        (1 0 -5) (1 -1 5) (0 1 5) (0 -1 -5) (-1 1 -5) (-1 0 5)
+
+    """
+  with_tool(() => {
+    expect run_iron("--lengths 3.4646 3.4646 6.677 --angles 90 90 {gamma} --centring R {chromium}")
+      == CommandResult { stdout: expected }
+  })
+}
+
+test "that lattice on its rhombohedral axes, given as P, has the same families" with scenarios {
+  expected = """
+    Cell    a = 2.9925, b = 2.9925, c = 2.9925 Å; α = 70.743°, β = 70.743°, γ = 70.743°; centring P
+    Beam    Kα1 = 2.2897 Å, Kα2 = 2.293606 Å
+    Camera  radius 28.65 mm
+    Found   56 reflections in 9 families
+
+    family                d/Å       θ1/°       θ2/°    arc1/mm    arc2/mm       mult
+    \{1 0 0}           2.73680     24.728     24.773      24.73      24.78          6
+        (1 0 0) (0 1 0) (0 0 1) (0 0 -1) (0 -1 0) (-1 0 0)
+    \{1 1 0}           2.23163     30.865     30.923      30.87      30.93          6
+        (1 1 0) (1 0 1) (0 1 1) (0 -1 -1) (-1 0 -1) (-1 -1 0)
+    \{1 1 1}           2.22575     30.955     31.014      30.96      31.02          2
+        (1 1 1) (-1 -1 -1)
+    \{1 0 -1}          1.73229     41.368     41.454      41.37      41.46          6
+        (1 0 -1) (1 -1 0) (0 1 -1) (0 -1 1) (-1 1 0) (-1 0 1)
+    \{1 1 -1}          1.46372     51.458     51.581      51.46      51.58          6
+        (1 1 -1) (1 -1 1) (1 -1 -1) (-1 1 1) (-1 1 -1) (-1 -1 1)
+    \{2 1 1}           1.45874     51.704     51.828      51.71      51.83          6
+        (2 1 1) (1 2 1) (1 1 2) (-1 -1 -2) (-1 -2 -1) (-2 -1 -1)
+    \{2 0 0}           1.36840     56.786     56.936      56.79      56.94          6
+        (2 0 0) (0 2 0) (0 0 2) (0 0 -2) (0 -2 0) (-2 0 0)
+    \{2 1 0}           1.36704     56.873     57.023      56.88      57.03         12
+        (2 1 0) (2 0 1) (1 2 0) (1 0 2) (0 2 1) (0 1 2) (0 -1 -2) (0 -2 -1)
+        (-1 0 -2) (-1 -2 0) (-2 0 -1) (-2 -1 0)
+    \{2 2 1}           1.22006     69.777     70.044      69.78      70.05          6
+        (2 2 1) (2 1 2) (1 2 2) (-1 -2 -2) (-2 -1 -2) (-2 -2 -1)
+
+    """
+  axes = "--lengths 2.9925 2.9925 2.9925 --angles 70.743 70.743 70.743"
+  with_tool(() => {
+    expect run_iron("{axes} --centring P {chromium}") == CommandResult { stdout: expected }
   })
 }
 
