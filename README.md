@@ -34,6 +34,7 @@ It exits with 2 for bad input, and with 1 if the film or the list can't be writt
 These hold for every cell, beam and camera that the command accepts, with the computer's rounding taken into account. They're about runs that finish: that none crashes is only tested.
 
 - Each centring allows exactly the reflections for which its lattice points scatter in phase.
+- R gets no film and no list unless a equals b and the angles are 90°, 90° and 120°, each to within 5.1 × 10⁻¹³ degrees. This check refuses no R that's within 4.9 × 10⁻¹³, and no other centring.
 - The families hold every allowed triple whose sin θ for Kα1 is at most one, however large its indices, and no other, leaving out 0 0 0. A sine within the slack of one may go either way.
 - A family's spacing is that of every triple in it, by the textbook's triclinic equation, to within the slack.
 - A family's multiplicity is the number of distinct triples in it. No family is empty, and no triple is in two.
@@ -45,7 +46,7 @@ These hold for every cell, beam and camera that the command accepts, with the co
 
 The slack is 10⁻¹¹ / V², where V is the volume that the cell would have with edges of 1. That's one part in 10¹¹ with right angles, and 1% in the flattest cell that's accepted.
 
-The proofs start from the cosines of the cell's angles, and end at the families and at the colour of a point. The claims are beside the code in src/, and the longer arguments are in src/proofs/.
+Apart from the check on R's axes, the proofs start from the cosines of the cell's angles, and end at the families and at the colour of a point. The claims are beside the code in src/, and the longer arguments are in src/proofs/.
 
 ## What's checked as it runs
 - That each option is in its range, and that each cosine is from -1 to 1.
@@ -55,4 +56,4 @@ The proofs start from the cosines of the cell's angles, and end at the families 
 - That a family has all the triples that symmetry makes equivalent, however the axes are named and pointed, and which of them names it.
 - Reading the options, and the printed list. Its heading, columns, triples and order are compared with the textbook's formulas, for every shape of cell and every centring.
 - The picture: which arc passes through each pixel, that every ring with over 2% of the strongest's exposure shows, that stronger rings are darker, that doublets split at high angle, and the holes. Eight rows of pixels are compared with the textbook's rings, for every shape of cell and for radii from 1 to 90 mm.
-- The exit codes, the limit on the search's size, telling whether `--out` is the list's file, and what's kept when the film or the list can't be written.
+- The exit codes and messages, the limit on the search's size, telling whether `--out` is the list's file, and what's kept when the film or the list can't be written.

@@ -1,5 +1,5 @@
 // The unit cell, and the spacing of its lattice planes.
-part proofs/cell
+part proofs/cell, proofs/angles
 
 import ./miller { Hkl, Index }
 
@@ -65,6 +65,13 @@ fn short_of_right(degrees: F64) -> F64 { ((90.0 - degrees) * 1e12).round() / 1e1
 
 // The usual setting, which is the one that R centring is defined on.
 pub fn Cell.has_hexagonal_axes(self) -> Bool {
+  // The line is drawn at half a unit in the twelfth decimal place, give or take rounding.
+  claim if result { are_near_hexagonal(@lengths, @angles, 5.1e-13) }
+  claim if are_near_hexagonal(@lengths, @angles, 4.9e-13) { result }
+
+  proof near_right_angle(@angles[0])
+  proof near_right_angle(@angles[1])
+  proof near_120_degrees(@angles[2])
   @lengths[0] == @lengths[1]
     and is_same_angle(@angles[0], 90.0)
     and is_same_angle(@angles[1], 90.0)
@@ -73,6 +80,14 @@ pub fn Cell.has_hexagonal_axes(self) -> Bool {
 
 fn is_same_angle(angle: Angle, other: Angle) -> Bool {
   short_of_right(angle) == short_of_right(other)
+}
+
+// Whether a equals b, and the angles are within so many degrees of 90, 90 and 120.
+pub spec fn are_near_hexagonal(lengths: [Length; 3], angles: [Angle; 3], degrees: F64) -> Bool {
+  lengths[0] == lengths[1]
+    and (angles[0] - 90.0).abs() <= degrees
+    and (angles[1] - 90.0).abs() <= degrees
+    and (angles[2] - 120.0).abs() <= degrees
 }
 
 // Where a hexagonal cell has the axes that are usually a, b and c. If a and b meet at 60°, then b

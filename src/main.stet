@@ -44,6 +44,16 @@ fn set_up(options: Options) -> Experiment {
       and (result.beam.alpha1, result.beam.alpha2) == (options.ka1, options.ka2)
   }
 
+  // R is refused on other axes.
+  claim if options.centring is :rhombohedral and not options.has_axes_for_r(5.1e-13) {
+    fails :bad_input(_)
+  }
+
+  // Its axes are no reason to refuse any other centring, or R where they fit.
+  claim if options.centring is not :rhombohedral or options.has_axes_for_r(4.9e-13) {
+    succeeds == options.is_searchable()
+  }
+
   (a, b, c) = options.lengths
   (alpha, beta, gamma) = options.angles
   unit_cell = Cell([a, b, c], [alpha, beta, gamma]) catch _ {
@@ -66,6 +76,20 @@ fn set_up(options: Options) -> Experiment {
       "that's over {pattern.max_triples.with_commas()} triples to search: are the lengths and wavelengths all in ångströms?"
     )
   }
+}
+
+spec fn Options.has_axes_for_r(self, tolerance: F64) -> Bool {
+  (a, b, c) = @lengths
+  (alpha, beta, gamma) = @angles
+  cell.are_near_hexagonal([a, b, c], [alpha, beta, gamma], tolerance)
+}
+
+// Whether the angles make a cell, and it doesn't have too many triples.
+spec fn Options.is_searchable(self) -> Bool {
+  (a, b, c) = @lengths
+  (alpha, beta, gamma) = @angles
+  Cell([a, b, c], [alpha, beta, gamma]) returns unit_cell
+    and Experiment(unit_cell, @centring, Beam { alpha1: @ka1, alpha2: @ka2 }) returns _
 }
 
 fn run(options: Options) {
@@ -91,6 +115,11 @@ fn run(options: Options) {
   }
 
   claim if succeeds { io.save_or_print returned _ }
+
+  // There's never a film or a list for R on axes that it isn't defined on.
+  claim if options.centring is :rhombohedral and not options.has_axes_for_r(5.1e-13) {
+    fails :bad_input(_) and io.save_or_print never called and io.with_stdout never called
+  }
 
   experiment = set_up(options)
   if is_lists_file(options.out.path()) {
