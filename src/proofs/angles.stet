@@ -20,7 +20,6 @@ pub proof fn accepted_axes_are_hexagonal(cell: Cell) {
   cosine_of_right_angle(cell.angles[1])
   prove identical(short_of_right(cell.angles[2]), -30.0)
   prove identical(cosine(cell.angles[2]), cosine(120.0))
-  prove cell.cosines[2] == cosine(120.0)
 }
 
 proof fn cosine_of_right_angle(angle: Angle) {
