@@ -11,6 +11,9 @@ None.
 5. The spacings and angles are those of my cell, and each arc is where my camera would put it.
 6. Where rings don't overlap, a stronger one is darker, apart from the film's slight grain.
 7. I never get a list or a film for R unless my axes are the hexagonal ones that R is defined on.
+8. A reading is indexed exactly when a reflection that my centring allows has a ring near it at its wavelength, and no allowed ring is nearer than the one named.
+9. My measured file is never changed.
+10. Without `--measured`, I get the list, and the film is the same with it or without.
 
 ## Other rules
 - The list ends where Kα1's sin θ passes one, and 0 0 0 is no reflection.
@@ -33,3 +36,13 @@ None.
 - The film is saved before the list is printed, so it's whole even if the list's reader stops early.
 - `--out` is replaced if it exists, and is left as it was if the save fails. A run that's interrupted leaves a hidden, partial file beside it, which the next save there clears.
 - `--out` is refused if it's the file that the list is going to. A pipe that's given both gets the film and then the list.
+- `--measured` has 1 to 1,000 readings, each from 0.01 to π × radius. `--tolerance` is from 0.001 to 10 mm, and is refused without `--measured`.
+- A reading's arc is a decimal number with a point, and may have a sign or an exponent. Its mark is `a1` or `a2` in lower case, after a space or a tab. Anything else before `#` is malformed, `mean` included. A byte-order mark is skipped, and a comment needn't be UTF-8.
+- A bad reading's message gives its line, counting blank lines and comments. Only the first is reported.
+- A reading is compared only with the rings at its own wavelength. A ring is near if the unrounded miss, either way, is at most the tolerance.
+- A row's miss is from the nearest allowed ring, however far, or from the nearest of P's if it's forbidden. Of two equally near, it's from the wider spacing. A miss that rounds to zero is +0.00.
+- A row names every family whose spacing agrees with that ring's to one part in 10¹², by their names' largest h, then k, then l. A forbidden row's families are named as P's list would name them.
+- `Fits` tries P, A, B, C, I, F and R in that order, and R only on axes where it's accepted.
+- `Unseen` counts the listed families that are near no reading, and whose Kα1 arc is from 2.5 mm to the largest reading, whatever its mark. It names the first ten, widest first, with shared rings ordered as in a row.
+- The command exits with 0 whatever the verdicts. A measured file that's unreadable or bad exits with 2, prints nothing on standard output, and leaves `--out` alone.
+- `--out` is refused if it's the measured file under any name. So is a run whose standard output is that file, as with `>> rings.txt`. The command can't stop the shell from emptying the file with `>`, or from sending error messages to it with `2>>`.
