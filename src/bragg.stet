@@ -4,6 +4,13 @@ import ./cell { Length }
 pub data Beam { alpha1: Length, alpha2: Length }
   where alpha1 <= alpha2, "the Kα2 wavelength can't be shorter than the Kα1 wavelength"
 
+// What a measured ring is: one half of a split doublet, or a whole one that isn't split.
+pub table Component | label: Str {
+  alpha1            | "a1"
+  alpha2            | "a2"
+  unsplit           | "mean"
+}
+
 // A sine that's exactly one on paper can come out this far above it.
 const rounding = 1e-12
 

@@ -3,9 +3,12 @@
 // The film is in the Straumanis mounting: it goes once around the sample, with the beam's exit hole
 // a quarter of the way along and its entry hole three quarters. A point on it is x from the left
 // end and y from the centre line.
-import math { tau }
+import math { pi, tau }
 
 pub type Radius = F64 where 1.0 <= it <= 10_000.0, "has to be from 1 to 10,000 mm"
+
+// A distance from the exit hole along the centre line. In the largest camera, it's up to 31,416 mm.
+pub type Arc = F64 where 0.0 <= it <= 32_000.0
 
 pub const film_width = 35.0
 const hole_radius = 2.5
@@ -13,6 +16,9 @@ const hole_radius = 2.5
 pub data Camera { radius: Radius }
 
 pub fn Camera.film_length(self) -> F64 { tau * @radius }
+
+// The entry hole's arc, which is the furthest that a ring can be.
+pub fn Camera.largest_arc(self) -> F64 { pi * @radius }
 
 // How far from the exit hole the ring with Bragg angle θ crosses the centre line.
 pub fn Camera.arc(self, theta: F64) -> F64 { 2.0 * theta * @radius }

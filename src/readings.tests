@@ -1,0 +1,44 @@
+const small_camera = Camera { radius: 28.65 }
+
+fn parsed(contents: [u8]) -> Text {
+  readings = parse(contents, small_camera)
+  readings.map(reading => "{reading.arc} {reading.component.label}").join(", ")
+}
+
+test "readings keep the file's order, and may repeat" {
+  expect parsed("68.70 a1\n19.3\n69.10 a2\n19.3") == "68.7 a1, 19.3 mean, 69.1 a2, 19.3 mean"
+}
+
+test "blank lines, comments, tabs and Windows line ends are fine" {
+  expect parsed("# wire\r\n\r\n \t\r\n\t88.05\ta1\t\r\n28.5#a2 # 3\r\n") == "88.05 a1, 28.5 mean"
+}
+
+test "so are a byte-order mark, and a comment that isn't UTF-8" {
+  expect parsed("\u{feff}19.3\n") == "19.3 mean"
+  expect parsed(concat(["19.3 # 2.33 ", [u8(0xc5)], "\n22.4 a1"])) == "19.3 mean, 22.4 a1"
+}
+
+test "a malformed reading is refused, with its line" {
+  line =
+    each("a1", "19,3", "19.3a1", "19.3 A1", "19.3 mean", "19.3 22.4", "19.3 a1 a2", "nan", "inf")
+  expect parsed("# wire\n\n22.38\n{line}\nworse\n") fails BadReadings.malformed(4)
+}
+
+test "an arc is from 0.01 to π × radius" {
+  largest = 90.00662952534756
+  expect parsed("0.01\n{largest}") == "0.01 mean, {largest} mean"
+
+  arc = each("0.00999", "0", "-19.3", "90.0066295253476", "1e300")
+  expect parsed("22.38\n{arc} a1") fails BadReadings.out_of_range(2, _)
+}
+
+test "there are 1 to 1,000 readings" {
+  expect parsed(each("", "\n", "# 19.3\n")) fails BadReadings.empty
+  expect parse("19.3\n\n".repeat(1000), small_camera).size == 1000
+  expect parsed("19.3\n\n".repeat(1001)) fails BadReadings.too_many(2001)
+}
+
+test "any bytes are either read or refused" (contents: List<u8>) {
+  readings = parse(contents, small_camera) catch _ { return }
+  expect readings.all(reading => 0.01 <= reading.arc <= 90.01)
+}
