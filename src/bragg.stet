@@ -19,6 +19,16 @@ pub type Doublet { pub readonly alpha1: F64, pub readonly alpha2: F64? }
   // The Kα2 ring is never at a smaller angle than the Kα1 ring.
   claim if @alpha2 is some(angle) { not (angle < @alpha1) }
 
+pub fn Beam.wavelength(self, component: Component) -> Length {
+  match component {
+    :alpha1 => @alpha1
+    :alpha2 => @alpha2
+
+    // This is (2 Kα1 + Kα2) / 3, in a form that can't round to below Kα1, where the list ends.
+    :unsplit => @alpha1 + (@alpha2 - @alpha1) / 3.0
+  }
+}
+
 // Whether sin θ = λ / 2d is at most one.
 pub fn diffracts(wavelength: Length, spacing: F64) -> Bool {
   wavelength / (2.0 * spacing) <= 1.0 + rounding
@@ -48,7 +58,8 @@ pub fn Beam.doublet(self, spacing: F64) -> Doublet? {
   Doublet { alpha1, alpha2 }
 }
 
-fn angle(wavelength: Length, spacing: F64) -> F64? {
+// θ in radians, or none if its sine is above one.
+pub fn angle(wavelength: Length, spacing: F64) -> F64? {
   if not diffracts(wavelength, spacing) { return none }
   min(wavelength / (2.0 * spacing), 1.0).asin()
 }

@@ -1,0 +1,73 @@
+// The rings at one wavelength, in order along the film, and which of them are near a measured arc.
+import ./bragg
+import ./camera { Arc, Camera }
+import ./cell { Length }
+import ./pattern { Family }
+
+pub type Tolerance = F64 where 0.001 <= it <= 10.0, "has to be from 0.001 to 10 mm"
+
+// Spacings that agree to this part share a ring.
+const same_spacing = 1e-12
+
+pub data Ring { arc: Arc, family: read Family }
+
+// A cell can have millions, so they're sorted by arc and searched by halving.
+pub type Rings { sorted: List<Ring> }
+
+pub fn Rings.new(families: [Family], camera: Camera, wavelength: Length) -> Rings {
+  var sorted = List<Ring>()
+  for family in families {
+    if arc_of(family, camera, wavelength) is some(arc) { sorted.push(Ring { arc, family }) }
+  }
+
+  sorted.sort_by(ring => ring.arc)
+  Rings { sorted }
+}
+
+// Returns none if the family has no ring at this wavelength.
+pub fn arc_of(family: Family, camera: Camera, wavelength: Length) -> Arc? {
+  camera.arc(try bragg.angle(wavelength, family.spacing))
+}
+
+// The rings that the arc misses by at most the tolerance, either way.
+pub fn Rings.near(self, arc: Arc, tolerance: Tolerance) -> [Ring] {
+  first = @sorted.partition_point(ring => arc - ring.arc > tolerance)
+  end = @sorted.partition_point(ring => arc - ring.arc >= -tolerance)
+  @sorted[first..end]
+}
+
+// An arc less its nearest ring's, and every family that shares that ring.
+pub data Nearest { miss: F64, families: List<read Family> }
+
+// Returns none if there are no rings at all.
+pub fn Rings.nearest(self, arc: Arc) -> Nearest? {
+  at = try @find_nearest(arc)
+  ring = @sorted[at]
+  var first = at, end = at + 1
+  while first > 0 and share_ring(ring.family, @sorted[first - 1].family) { first -= 1 }
+  while end < @sorted.size and share_ring(ring.family, @sorted[end].family) { end += 1 }
+
+  var families = List<read Family>()
+  for sharing in @sorted[first..end] { families.push(sharing.family) }
+  families.sort_by(family => place_in_ring(family))
+  Nearest { miss: arc - ring.arc, families }
+}
+
+// Of two that are equally near, this finds the inner one, whose spacing is wider.
+fn Rings.find_nearest(self, arc: Arc) -> Size? {
+  if @sorted.is_empty() { return none }
+  outer = @sorted.partition_point(ring => ring.arc < arc)
+  if outer == 0 { return outer }
+  inner = outer - 1
+  if outer == @sorted.size { return inner }
+  if arc - @sorted[inner].arc <= @sorted[outer].arc - arc { inner } else { outer }
+}
+
+pub fn share_ring(family: Family, other: Family) -> Bool {
+  (family.spacing - other.spacing).abs() <= same_spacing * family.spacing
+}
+
+// Families that share a ring go by their names' largest h, then k, then l.
+pub fn place_in_ring(family: Family) -> (Int, Int, Int) {
+  (-family.leader.h, -family.leader.k, -family.leader.l)
+}
