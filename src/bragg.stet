@@ -64,6 +64,9 @@ pub fn angle(wavelength: Length, spacing: F64) -> F64? {
   min(wavelength / (2.0 * spacing), 1.0).asin()
 }
 
+// The spacing of the planes whose ring is at θ.
+pub fn spacing_at(wavelength: Length, theta: F64) -> F64 { wavelength / (2.0 * theta.sin()) }
+
 pub spec fn bragg_angle(wavelength: Length, spacing: F64) -> F64 {
   min(wavelength / (2.0 * spacing), 1.0).asin()
 }

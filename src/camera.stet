@@ -23,6 +23,9 @@ pub fn Camera.largest_arc(self) -> F64 { pi * @radius }
 // How far from the exit hole the ring with Bragg angle θ crosses the centre line.
 pub fn Camera.arc(self, theta: F64) -> F64 { 2.0 * theta * @radius }
 
+// The Bragg angle θ of the ring at an arc.
+pub fn Camera.theta(self, arc: Arc) -> F64 { arc / (2.0 * @radius) }
+
 // The `arc` of the ring that passes through a point.
 pub fn Camera.arc_through(self, x: F64, y: F64) -> F64 {
   around = (x - @film_length() / 4.0) / @radius

@@ -63,6 +63,11 @@ pub fn Experiment.new(cell: Cell, centring: Centring, beam: Beam) -> Experiment 
   Experiment { cell, centring, beam, symmetry: Symmetry(cell, centring), bounds }
 }
 
+// The same cell and beam, with no reflection forbidden.
+pub fn Experiment.as_primitive(self) -> Experiment {
+  Experiment { ..self, centring: :primitive, symmetry: Symmetry(@cell, :primitive) }
+}
+
 // The planes hkl cut the edge a into h parts, so d <= a / |h|, and a ring needs d >= λ / 2. The
 // extra 1 covers rounding.
 fn index_limit(edge: F64, beam: Beam) -> F64 { (2.0 * edge / beam.alpha1).floor() + 1.0 }

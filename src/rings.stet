@@ -2,6 +2,7 @@
 import ./bragg
 import ./camera { Arc, Camera }
 import ./cell { Length }
+import ./miller { Hkl }
 import ./pattern { Family }
 
 pub type Tolerance = F64 where 0.001 <= it <= 10.0, "has to be from 0.001 to 10 mm"
@@ -36,8 +37,8 @@ pub fn Rings.near(self, arc: Arc, tolerance: Tolerance) -> [Ring] {
   @sorted[first..end]
 }
 
-// An arc less its nearest ring's, and every family that shares that ring.
-pub data Nearest { miss: F64, families: List<read Family> }
+// An arc less its nearest ring's, and the name of every family that shares that ring.
+pub data Nearest { miss: F64, names: List<Hkl> }
 
 // Returns none if there are no rings at all.
 pub fn Rings.nearest(self, arc: Arc) -> Nearest? {
@@ -47,10 +48,8 @@ pub fn Rings.nearest(self, arc: Arc) -> Nearest? {
   while first > 0 and share_ring(ring.family, @sorted[first - 1].family) { first -= 1 }
   while end < @sorted.size and share_ring(ring.family, @sorted[end].family) { end += 1 }
 
-  var families = List<read Family>()
-  for sharing in @sorted[first..end] { families.push(sharing.family) }
-  families.sort_by(family => place_in_ring(family))
-  Nearest { miss: arc - ring.arc, families }
+  names = @sorted[first..end].map(sharing => sharing.family.leader)
+  Nearest { miss: arc - ring.arc, names: names.sorted_by(place_in_ring) }
 }
 
 // Of two that are equally near, this finds the inner one, whose spacing is wider.
@@ -68,6 +67,4 @@ pub fn share_ring(family: Family, other: Family) -> Bool {
 }
 
 // Families that share a ring go by their names' largest h, then k, then l.
-pub fn place_in_ring(family: Family) -> (Int, Int, Int) {
-  (-family.leader.h, -family.leader.k, -family.leader.l)
-}
+pub fn place_in_ring(name: Hkl) -> (Int, Int, Int) { (-name.h, -name.k, -name.l) }

@@ -18,7 +18,7 @@ fn placed(families: [Family], arcs: [Arc]) -> Rings {
 
 fn Rings.described(self, arc: Arc) -> Text {
   nearest = @nearest(arc) else return "none"
-  "{nearest.miss.to_fixed(2)} from {nearest.families.map(family => "{family.leader}").join(", ")}"
+  "{nearest.miss.to_fixed(2)} from {nearest.names.map(name => "{name}").join(", ")}"
 }
 
 test "a ring is near up to the tolerance exactly, either way" {

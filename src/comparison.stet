@@ -1,0 +1,108 @@
+// Compares a cell's rings with the ones that were measured on a film.
+import ./bragg { Beam, Component }
+import ./camera { Camera }
+import ./pattern { Experiment, Family }
+import ./readings { Reading }
+import ./rings { Nearest, Rings, Tolerance }
+
+pub data Measurements { readings: List<Reading>, tolerance: Tolerance }
+
+pub type Verdict = indexed | forbidden | unexplained
+
+pub data Row {
+  reading: Reading,
+  spacing: F64,  // the reading's own, by Bragg's law
+  verdict: Verdict,
+  nearest: Nearest?,  // of the allowed rings, or of P's if the reading is forbidden
+  near_count: Size,   // of allowed families
+}
+
+pub data Comparison { rows: List<Row> }
+
+// `families` are the experiment's own, which the caller has already found.
+pub fn Comparison.new(
+  experiment: Experiment,
+  camera: Camera,
+  families: [Family],
+  measurements: Measurements,
+) -> Comparison {
+  allowed = RingSets(families, camera, experiment.beam)
+  if experiment.centring is :primitive {
+    return compare(experiment, camera, allowed, allowed, measurements)
+  }
+
+  primitive_families = experiment.as_primitive().families()
+  primitive = RingSets(primitive_families, camera, experiment.beam)
+  compare(experiment, camera, allowed, primitive, measurements)
+}
+
+fn compare(
+  experiment: Experiment,
+  camera: Camera,
+  allowed: RingSets,
+  primitive: RingSets,
+  measurements: Measurements,
+) -> Comparison {
+  rows = measurements.readings.map(reading => {
+    Reading { arc, component } = reading
+    spacing = bragg.spacing_at(experiment.beam.wavelength(component), camera.theta(arc))
+    judge(reading, spacing, allowed.of(component), primitive.of(component), measurements.tolerance)
+  })
+
+  Comparison { rows }
+}
+
+fn judge(
+  reading: Reading,
+  spacing: F64,
+  allowed: Rings,
+  primitive: Rings,
+  tolerance: Tolerance,
+) -> Row {
+  near_count = allowed.near(reading.arc, tolerance).size
+  verdict: Verdict = if near_count > 0 {
+    :indexed
+  } else if primitive.near(reading.arc, tolerance).is_empty() {
+    :unexplained
+  } else {
+    :forbidden
+  }
+
+  nearest = if verdict is :forbidden {
+    primitive.nearest(reading.arc)
+  } else {
+    allowed.nearest(reading.arc)
+  }
+
+  Row { reading, spacing, verdict, nearest, near_count }
+}
+
+pub fn Comparison.count(self, verdict: Verdict) -> Size {
+  @rows.count(row => row.verdict == verdict)
+}
+
+// The mean size of the indexed readings' misses, or none if there are no such readings.
+pub fn Comparison.mean_miss(self) -> F64? {
+  misses = @rows.filter(row => row.verdict is :indexed).filter_map(row => row.nearest?.miss)
+  if misses.is_empty() { return none }
+  misses.sum(miss => miss.abs()) / F64(misses.size)
+}
+
+// Some families' rings, at each wavelength that a reading can have.
+type RingSets { alpha1: Rings, alpha2: Rings, unsplit: Rings }
+
+fn RingSets.new(families: [Family], camera: Camera, beam: Beam) -> RingSets {
+  RingSets {
+    alpha1: Rings(families, camera, beam.wavelength(:alpha1)),
+    alpha2: Rings(families, camera, beam.wavelength(:alpha2)),
+    unsplit: Rings(families, camera, beam.wavelength(:unsplit)),
+  }
+}
+
+fn RingSets.of(self, component: Component) -> read Rings {
+  match component {
+    :alpha1 => @alpha1
+    :alpha2 => @alpha2
+    :unsplit => @unsplit
+  }
+}

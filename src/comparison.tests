@@ -1,0 +1,62 @@
+import ./cell { Cell }
+import ./centring { Centring }
+import ./readings
+import ./samples { copper }
+
+const small_camera = Camera { radius: 28.65 }
+
+fn compared(unit_cell: Cell, centring: Centring, measured: Str) -> Comparison {
+  experiment = Experiment(unit_cell, centring, copper)
+  measurements = Measurements { readings: readings.parse(measured, small_camera), tolerance: 0.1 }
+  Comparison(experiment, small_camera, experiment.families(), measurements)
+}
+
+fn aluminium(centring: Centring, measured: Str) -> Comparison {
+  compared(Cell([4.0495, 4.0495, 4.0495], [90.0, 90.0, 90.0]), centring, measured)
+}
+
+fn Row.described(self) -> Text {
+  nearest = @nearest else return "{@verdict}"
+  names = nearest.names.map(name => "{name}").join(", ")
+  "{@verdict}, {@near_count} near, {nearest.miss.to_fixed(2)} from {names}"
+}
+
+test "a reading is indexed, forbidden or unexplained" {
+  expect aluminium(:body, "22.40\n19.30\n19.40").rows.map(row => row.described()) == [
+    "indexed, 1 near, 0.02 from 2 0 0",
+    "forbidden, 0 near, 0.05 from 1 1 1",
+
+    // P's 111 is nearer, but an unexplained reading goes by the allowed rings.
+    "unexplained, 0 near, -2.98 from 2 0 0",
+  ]
+}
+
+test "each reading is compared at its own wavelength" {
+  rows = aluminium(:all_faces, "81.25 a1\n81.25 a2\n81.25").rows
+  expect rows.map(row => row.described()) == [
+    "indexed, 2 near, -0.02 from 5 1 1, 3 3 3",
+    "unexplained, 0 near, -1.00 from 5 1 1, 3 3 3",
+    "unexplained, 0 near, -0.33 from 5 1 1, 3 3 3",
+  ]
+  expect rows.map(row => row.spacing.to_fixed(5)) == ["0.77936", "0.78130", "0.78001"]
+}
+
+test "a forbidden reading's families are P's, and an indexed one's are the centring's" {
+  // A lowers the cube's symmetry, so that 200 and 020 are two families.
+  expect aluminium(:a_face, "22.40").rows[0].described()
+    == "indexed, 2 near, 0.02 from 2 0 0, 0 2 0"
+  expect aluminium(:body, "34.85").rows[0].described()
+    == "forbidden, 0 near, 0.02 from 3 0 0, 2 2 1"
+}
+
+test "a cell with no allowed rings has no nearest, unless P's is near" {
+  rows = compared(Cell([1.0, 1.0, 1.0], [90.0, 90.0, 90.0]), :body, "50.46\n30").rows
+  expect rows.map(row => row.described()) == ["forbidden, 0 near, 0.02 from 1 0 0", "unexplained"]
+}
+
+test "the mean miss is of the indexed readings alone, whichever way they miss" {
+  comparison = aluminium(:body, "19.30\n22.38\n32.60\n39.15\n41.25\n30")
+  expect Verdict.all.map(verdict => comparison.count(verdict)) == [3, 2, 1]
+  expect comparison.mean_miss()?.to_fixed(3) == "0.011"
+  expect aluminium(:body, "19.30").mean_miss() is none
+}
