@@ -12,7 +12,7 @@ pub fn write<E>(experiment: Experiment, camera: Camera, families: [Family], add:
   for family in families { add(entry(family, camera)) }
 }
 
-fn heading(experiment: Experiment, camera: Camera, families: [Family]) -> Text {
+pub fn heading(experiment: Experiment, camera: Camera, families: [Family]) -> Text {
   [a, b, c] = experiment.cell.lengths
   [alpha, beta, gamma] = experiment.cell.angles
   reflections = families.sum(family => family.multiplicity())

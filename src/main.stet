@@ -1,4 +1,5 @@
-// The command: reads the options, saves the film and prints the list of reflections.
+// The command: reads the options, saves the film and prints the list of reflections, or
+// compares them with the rings that were measured.
 import cli
 import io
 import system
@@ -6,10 +7,16 @@ import ./bragg { Beam }
 import ./camera { Camera, Radius }
 import ./cell { Angle, Cell, Length }
 import ./centring { Centring }
+import ./comparison { Comparison, Measurements }
 import ./exposure { Exposure }
 import ./film
 import ./listing
 import ./pattern { Experiment }
+import ./readings
+import ./report
+import ./rings { Tolerance }
+
+const default_tolerance = 0.1
 
 // Lists a unit cell's powder reflections, and draws its Debye-Scherrer film.
 data Options {
@@ -20,7 +27,11 @@ data Options {
   ka2: Length,                        // the Kα2 wavelength, in ångströms
   radius: Radius,                     // the camera's radius, in millimetres
   out: cli.File,                      // where to save the film, as a PPM picture
-} where ka1 <= ka2, "--ka2 can't be shorter than --ka1"
+  measured: cli.File?,                // arcs measured on a real film, to compare with the cell
+  tolerance: Tolerance?,              // how far a reading may miss a ring, in mm (default 0.1)
+}
+  where ka1 <= ka2, "--ka2 can't be shorter than --ka1",
+    tolerance is none or measured is not none, "--tolerance needs --measured"
 
 Options is cli.Cli {
   lengths as "--lengths A B C",
@@ -29,7 +40,9 @@ Options is cli.Cli {
   ka1 as "--ka1 LENGTH",
   ka2 as "--ka2 LENGTH",
   radius as "--radius MM",
-  out as "-o --out FILE"
+  out as "-o --out FILE",
+  measured as "--measured FILE",
+  tolerance as "--tolerance MM"
 }
 
 // Each case holds the message for the user.
@@ -107,7 +120,10 @@ fn run(options: Options) {
       and identical(families, experiment.families())
   }
 
-  claim if succeeds { film.write_ppm returned _ and listing.write returned _ }
+  claim if succeeds { film.write_ppm returned _ }
+  claim if succeeds {
+    if options.measured is none { listing.write returned _ } else { report.write returned _ }
+  }
 
   // The film is saved where --out says, and not over the list.
   claim before io.save_or_print(path, _) {
@@ -127,6 +143,7 @@ fn run(options: Options) {
   }
 
   camera = Camera { radius: options.radius }
+  measurements = read_measurements(options, camera)
   families = experiment.families()
 
   // The film comes first, so that it's saved even if the list's reader stops early, as `head` does.
@@ -135,9 +152,38 @@ fn run(options: Options) {
     fail Failure.write_failed("couldn't save the film: {e}")
   }
 
-  io.with_stdout(add => listing.write(experiment, camera, families, add)) catch e {
-    fail Failure.write_failed("the list is incomplete: {e}")
+  if measurements is some(measured) {
+    comparison = Comparison(experiment, camera, families, measured)
+    io.with_stdout(add => report.write(experiment, camera, families, comparison, add)) catch e {
+      fail Failure.write_failed("the comparison is incomplete: {e}")
+    }
+  } else {
+    io.with_stdout(add => listing.write(experiment, camera, families, add)) catch e {
+      fail Failure.write_failed("the list is incomplete: {e}")
+    }
   }
+}
+
+// Returns none without --measured. It fails if the run's output would change the measured file.
+fn read_measurements(options: Options, camera: Camera) -> Measurements? {
+  path = (try options.measured).path()
+  contents = io.read(path) catch e { fail Failure.bad_input("couldn't read --measured: {e}") }
+  parsed = readings.parse(contents, camera) catch e { fail Failure.bad_input("--measured: {e}") }
+
+  // If there's no telling what --out is, it isn't safe to save there.
+  is_out = io.is_same_file(options.out.path(), path) catch e {
+    fail Failure.write_failed("couldn't save the film: {e}")
+  }
+
+  if is_out {
+    fail Failure.bad_input("--out is the measured file: give the film its own")
+  }
+
+  if is_lists_file(path) {
+    fail Failure.bad_input("the comparison is going to the measured file: give it its own")
+  }
+
+  Measurements { readings: parsed, tolerance: options.tolerance else default_tolerance }
 }
 
 // A pipe or a device can take both the film and the list, but saving to a file replaces it. If

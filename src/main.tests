@@ -105,6 +105,7 @@ test "bad input is refused, with the reason" with scenarios {
     ("--angles 120 120 120", "those angles make no cell"),
     ("--ka1 nan", "--ka1 has to be a number"),
     ("--ka2 1.5", "--ka2 can't be shorter than --ka1"),
+    ("--tolerance 0.1", "--tolerance needs --measured"),
     ("--radius 0", "--radius: has to be from 1 to 10,000 mm"),
     ("--radius 0.99", "--radius: has to be from 1 to 10,000 mm"),
     ("--radius 10001", "--radius: has to be from 1 to 10,000 mm"),
@@ -258,6 +259,67 @@ test "a film that can't be saved is reported, and the old one is kept" with scen
     set_disk_fault(:full)
     result = run_iron("--radius 2")
     expect result.exit_code == 1 and result.stderr.starts_with("debye: couldn't save the film: ")
+    expect read_file_bytes("film.ppm") is some(kept) and kept == "old".bytes
+  })
+}
+
+const aluminium = "--lengths 4.0495 4.0495 4.0495 --centring F"
+
+// Runs the command with these readings in rings.txt, which it has to leave as they were.
+fn run_measured(changes: Str, measured: Str) -> CommandResult {
+  write_file("rings.txt", measured)
+  result = run_iron("--measured rings.txt {changes}")
+  expect read_file_bytes("rings.txt") is some(kept) and kept == measured.bytes
+  result
+}
+
+test "the comparison follows the list's heading, and the film is the same" with scenarios {
+  with_tool(() => {
+    list = run_iron(aluminium).stdout
+    result = run_measured("{aluminium} --out other.ppm", "19.30\n81.25 a1\n")
+    expect result.exit_code == 0 and result.stderr == ""
+    expect result.stdout.lines().first_items(9)
+      == list.lines().first_items(4) + [
+        "",
+        "     arc/mm        beam         d/Å     verdict     miss/mm        near family",
+        "      19.30        mean     2.33265     indexed       +0.05           1 \{1 1 1}",
+        "      81.25          a1     0.77936     indexed       -0.02           2 \{5 1 1} \{3 3 3}",
+        "",
+      ]
+    expect read_file_bytes("other.ppm") == read_file_bytes("film.ppm")
+  })
+}
+
+test "the tolerance is 0.1 mm unless it's given" with scenarios {
+  // 111's unsplit ring is at 19.2542 mm.
+  (option, tally) = each(
+    ("", "2 indexed, 0 forbidden, 1 unexplained; mean miss 0.050 mm"),
+    ("--tolerance 0.001", "1 indexed, 0 forbidden, 2 unexplained; mean miss 0.000 mm"),
+    ("--tolerance 10", "3 indexed, 0 forbidden, 0 unexplained; mean miss 0.067 mm"),
+  )
+  with_tool(() => {
+    result = run_measured("{aluminium} {option}", "19.2542\n19.3537\n19.3547\n")
+    expect result.exit_code == 0 and result.stdout.contains("\nLines   {tally}\n")
+  })
+}
+
+test "bad measurements are refused, with the reason, and --out is left alone" with scenarios {
+  (changes, measured, reason) = each(
+    ("", "# read across the hole, and not halved\n38.60\n99.20\n", "line 3: an arc has to be from"),
+    ("", "19.30\r\n\r\n22.38 b\r\n", "line 3: expected an arc"),
+    ("", "# nothing yet\n", "there are no readings"),
+    ("", "19.30\n".repeat(1001), "line 1001: that's over 1,000 readings"),
+    ("--measured missing.txt", "19.30\n", "couldn't read --measured"),
+    ("--measured .", "19.30\n", "couldn't read --measured"),
+    ("--tolerance 0.00099", "19.30\n", "--tolerance: has to be from 0.001 to 10 mm"),
+    ("--tolerance 10.01", "19.30\n", "--tolerance: has to be from 0.001 to 10 mm"),
+    ("--out rings.txt", "19.30\n22.38\n", "--out is the measured file"),
+    ("--out ./rings.txt", "19.30\n22.38\n", "--out is the measured file"),
+  )
+  with_tool(() => {
+    write_file("film.ppm", "old")
+    result = run_measured("{aluminium} {changes}", measured)
+    expect result.exit_code == 2 and result.stdout == "" and result.stderr.contains(reason)
     expect read_file_bytes("film.ppm") is some(kept) and kept == "old".bytes
   })
 }
