@@ -1,4 +1,5 @@
 // Lattice centrings, and the reflections that each one forbids.
+import ./cell { Cell }
 import ./miller { Hkl }
 
 // R is the obverse setting on hexagonal axes.
@@ -22,6 +23,10 @@ pub Centring is FromText {
   fn read(text: Str) -> Centring? {
     Centring.all.first_where(centring => centring.letter.equals_no_case_ascii(text))
   }
+}
+
+pub fn Centring.is_defined_on(self, cell: Cell) -> Bool {
+  self is not :rhombohedral or cell.has_hexagonal_axes()
 }
 
 pub fn Centring.allows(self, triple: Hkl) -> Bool {

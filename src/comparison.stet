@@ -1,6 +1,7 @@
 // Compares a cell's rings with the ones that were measured on a film.
 import ./bragg { Beam, Component }
 import ./camera { Camera }
+import ./centring { Centring }
 import ./pattern { Experiment, Family }
 import ./readings { Reading }
 import ./rings { Nearest, Rings, Tolerance }
@@ -17,7 +18,10 @@ pub data Row {
   near_count: Size,   // of allowed families
 }
 
-pub data Comparison { rows: List<Row> }
+pub data Comparison {
+  rows: List<Row>,
+  fits: List<Centring>,  // those that would index every reading
+}
 
 // `families` are the experiment's own, which the caller has already found.
 pub fn Comparison.new(
@@ -49,7 +53,11 @@ fn compare(
     judge(reading, spacing, allowed.of(component), primitive.of(component), measurements.tolerance)
   })
 
-  Comparison { rows }
+  fits = Centring.all.filter(centring => {
+    centring.is_defined_on(experiment.cell) and indexes_all(centring, primitive, measurements)
+  })
+
+  Comparison { rows, fits }
 }
 
 fn judge(
@@ -75,6 +83,14 @@ fn judge(
   }
 
   Row { reading, spacing, verdict, nearest, near_count }
+}
+
+// P's families hold every centring's reflections, though a centring may allow only a part of one.
+fn indexes_all(centring: Centring, primitive: RingSets, measurements: Measurements) -> Bool {
+  measurements.readings.all(reading => {
+    near = primitive.of(reading.component).near(reading.arc, measurements.tolerance)
+    near.any(ring => ring.family.members.any(triple => centring.allows(triple)))
+  })
 }
 
 pub fn Comparison.count(self, verdict: Verdict) -> Size {

@@ -60,3 +60,23 @@ test "the mean miss is of the indexed readings alone, whichever way they miss" {
   expect comparison.mean_miss()?.to_fixed(3) == "0.011"
   expect aluminium(:body, "19.30").mean_miss() is none
 }
+
+fn Comparison.letters(self) -> Text { @fits.map(centring => centring.letter).join(" ") }
+
+test "the centrings that fit don't depend on the one that's given" {
+  given = each(Centring.primitive, Centring.body, Centring.all_faces)
+  expect aluminium(given, "19.30\n22.38").letters() == "P A B C F"
+  expect aluminium(given, "19.30\n30").letters() == ""
+}
+
+test "a centring fits if it allows any triple of a near family, and not just its name" {
+  // This is 110. A allows 011 alone of its kind, B 101 and C 110.
+  expect aluminium(:primitive, "15.62").letters() == "P A B C I"
+}
+
+test "R fits only on axes where it's accepted" {
+  // The reading is 003, whatever γ is.
+  (gamma, letters) = each((120.0, "P C R"), (120.0001, "P C"), (60.0, "P C"))
+  expect compared(Cell([2.0, 2.0, 17.06], [90.0, 90.0, gamma]), :primitive, "7.79").letters()
+    == letters
+}

@@ -75,7 +75,7 @@ fn set_up(options: Options) -> Experiment {
     )
   }
 
-  if options.centring is :rhombohedral and not unit_cell.has_hexagonal_axes() {
+  if not options.centring.is_defined_on(unit_cell) {
     fail Failure.bad_input(
       "R needs hexagonal axes, with a = b and angles of 90, 90 and 120: a cell on rhombohedral axes is given as P"
     )

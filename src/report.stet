@@ -1,5 +1,6 @@
 // The printed comparison of a cell with the measured rings.
 import ./camera { Camera }
+import ./centring { Centring }
 import ./comparison { Comparison, Row, Verdict }
 import ./listing
 import ./miller { Hkl }
@@ -16,6 +17,7 @@ pub fn write<E>(
   add("\n" + in_columns(["arc/mm", "beam", "d/Å", "verdict", "miss/mm", "near"], "family"))
   for row in comparison.rows { add(row_text(row)) }
   add("\nLines   {tally(comparison)}\n")
+  add("Fits    {letters(comparison.fits)}\n")
 }
 
 fn row_text(row: Row) -> Text {
@@ -34,6 +36,11 @@ fn tally(comparison: Comparison) -> Text {
   counts = Verdict.all.map(verdict => "{comparison.count(verdict)} {verdict.name}").join(", ")
   miss = comparison.mean_miss() else return counts
   "{counts}; mean miss {miss.to_fixed(3)} mm"
+}
+
+fn letters(centrings: [Centring]) -> Text {
+  if centrings.is_empty() { return "none" }
+  centrings.map(centring => centring.letter).join(" ")
 }
 
 fn signed(miss: F64) -> Text {
