@@ -11,7 +11,7 @@ pub type Radius = F64 where 1.0 <= it <= 10_000.0, "has to be from 1 to 10,000 m
 pub type Arc = F64 where 0.0 <= it <= 32_000.0
 
 pub const film_width = 35.0
-const hole_radius = 2.5
+pub const hole_radius = 2.5
 
 pub data Camera { radius: Radius }
 

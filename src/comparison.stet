@@ -5,6 +5,7 @@ import ./centring { Centring }
 import ./pattern { Experiment, Family }
 import ./readings { Reading }
 import ./rings { Nearest, Rings, Tolerance }
+import ./unseen { Unseen }
 
 pub data Measurements { readings: List<Reading>, tolerance: Tolerance }
 
@@ -21,6 +22,7 @@ pub data Row {
 pub data Comparison {
   rows: List<Row>,
   fits: List<Centring>,  // those that would index every reading
+  unseen: Unseen,
 }
 
 // `families` are the experiment's own, which the caller has already found.
@@ -32,17 +34,18 @@ pub fn Comparison.new(
 ) -> Comparison {
   allowed = RingSets(families, camera, experiment.beam)
   if experiment.centring is :primitive {
-    return compare(experiment, camera, allowed, allowed, measurements)
+    return compare(experiment, camera, families, allowed, allowed, measurements)
   }
 
   primitive_families = experiment.as_primitive().families()
   primitive = RingSets(primitive_families, camera, experiment.beam)
-  compare(experiment, camera, allowed, primitive, measurements)
+  compare(experiment, camera, families, allowed, primitive, measurements)
 }
 
 fn compare(
   experiment: Experiment,
   camera: Camera,
+  families: [Family],
   allowed: RingSets,
   primitive: RingSets,
   measurements: Measurements,
@@ -57,7 +60,8 @@ fn compare(
     centring.is_defined_on(experiment.cell) and indexes_all(centring, primitive, measurements)
   })
 
-  Comparison { rows, fits }
+  unseen = Unseen(families, camera, experiment.beam, measurements.readings, measurements.tolerance)
+  Comparison { rows, fits, unseen }
 }
 
 fn judge(

@@ -5,6 +5,7 @@ import ./comparison { Comparison, Row, Verdict }
 import ./listing
 import ./miller { Hkl }
 import ./pattern { Experiment, Family }
+import ./unseen { Unseen }
 
 pub fn write<E>(
   experiment: Experiment,
@@ -18,6 +19,7 @@ pub fn write<E>(
   for row in comparison.rows { add(row_text(row)) }
   add("\nLines   {tally(comparison)}\n")
   add("Fits    {letters(comparison.fits)}\n")
+  add("Unseen  {unseen_text(comparison.unseen)}\n")
 }
 
 fn row_text(row: Row) -> Text {
@@ -41,6 +43,10 @@ fn tally(comparison: Comparison) -> Text {
 fn letters(centrings: [Centring]) -> Text {
   if centrings.is_empty() { return "none" }
   centrings.map(centring => centring.letter).join(" ")
+}
+
+fn unseen_text(unseen: Unseen) -> Text {
+  if unseen.count == 0 { "none" } else { "{unseen.count}: {in_braces(unseen.first_names)}" }
 }
 
 fn signed(miss: F64) -> Text {
