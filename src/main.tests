@@ -323,3 +323,168 @@ test "bad measurements are refused, with the reason, and --out is left alone" wi
     expect read_file_bytes("film.ppm") is some(kept) and kept == "old".bytes
   })
 }
+
+test "aluminium's film is indexed as F" with scenarios {
+  changes = "{aluminium}"
+  measured = "# aluminium wire\n19.30\n22.38\n32.60\n39.15\n41.25\n49.60\n56.10\n58.35\n\n68.70 a1\n69.10 a2\n81.25 a1  # sharp\n82.30 a2\n"
+  expected = """
+    Cell    a = 4.0495, b = 4.0495, c = 4.0495 Å; α = 90°, β = 90°, γ = 90°; centring F
+    Beam    Kα1 = 1.540562 Å, Kα2 = 1.54439 Å
+    Camera  radius 28.65 mm
+    Found   168 reflections in 11 families
+
+         arc/mm        beam         d/Å     verdict     miss/mm        near family
+          19.30        mean     2.33265     indexed       +0.05           1 \{1 1 1}
+          22.38        mean     2.02489     indexed       +0.00           1 \{2 0 0}
+          32.60        mean     1.43098     indexed       +0.02           1 \{2 2 0}
+          39.15        mean     1.22113     indexed       -0.01           1 \{3 1 1}
+          41.25        mean     1.16929     indexed       -0.01           1 \{2 2 2}
+          49.60        mean     1.01237     indexed       +0.00           1 \{4 0 0}
+          56.10        mean     0.92885     indexed       +0.02           1 \{3 3 1}
+          58.35        mean     0.90565     indexed       -0.02           1 \{4 2 0}
+          68.70          a1     0.82678     indexed       -0.03           1 \{4 2 2}
+          69.10          a2     0.82661     indexed       +0.00           1 \{4 2 2}
+          81.25          a1     0.77936     indexed       -0.02           2 \{5 1 1} \{3 3 3}
+          82.30          a2     0.77923     indexed       +0.05           2 \{5 1 1} \{3 3 3}
+
+    Lines   12 indexed, 0 forbidden, 0 unexplained; mean miss 0.018 mm
+    Fits    P A B C F
+    Unseen  none
+
+    """
+  with_tool(() => {
+    expect run_measured(changes, measured) == CommandResult { stdout: expected }
+  })
+}
+
+test "as I, two of its rings are forbidden" with scenarios {
+  changes = "--lengths 4.0495 4.0495 4.0495 --centring I"
+  measured = "19.30\n22.38\n32.60\n39.15\n41.25\n"
+  expected = """
+    Cell    a = 4.0495, b = 4.0495, c = 4.0495 Å; α = 90°, β = 90°, γ = 90°; centring I
+    Beam    Kα1 = 1.540562 Å, Kα2 = 1.54439 Å
+    Camera  radius 28.65 mm
+    Found   320 reflections in 15 families
+
+         arc/mm        beam         d/Å     verdict     miss/mm        near family
+          19.30        mean     2.33265   forbidden       +0.05           0 \{1 1 1}
+          22.38        mean     2.02489     indexed       +0.00           1 \{2 0 0}
+          32.60        mean     1.43098     indexed       +0.02           1 \{2 2 0}
+          39.15        mean     1.22113   forbidden       -0.01           0 \{3 1 1}
+          41.25        mean     1.16929     indexed       -0.01           1 \{2 2 2}
+
+    Lines   3 indexed, 2 forbidden, 0 unexplained; mean miss 0.011 mm
+    Fits    P A B C F
+    Unseen  3: \{1 1 0} \{2 1 1} \{3 1 0}
+
+    """
+  with_tool(() => {
+    expect run_measured(changes, measured) == CommandResult { stdout: expected }
+  })
+}
+
+test "silicon's readings may be in any order, and two are unexplained" with scenarios {
+  changes = "--lengths 5.4309 5.4309 5.4309 --centring F --radius 57.3"
+  measured = "88.05\ta1\r\n28.50\r\n26.65\r\n47.35\r\n56.20\r\n69.35\r\n76.45\r\n47.35\r\n"
+  expected = """
+    Cell    a = 5.4309, b = 5.4309, c = 5.4309 Å; α = 90°, β = 90°, γ = 90°; centring F
+    Beam    Kα1 = 1.540562 Å, Kα2 = 1.54439 Å
+    Camera  radius 57.3 mm
+    Found   338 reflections in 19 families
+
+         arc/mm        beam         d/Å     verdict     miss/mm        near family
+          88.05          a1     1.10843     indexed       +0.02           1 \{4 2 2}
+          28.50        mean     3.13209     indexed       +0.03           1 \{1 1 1}
+          26.65        mean     3.34517 unexplained       -1.82           0 \{1 1 1}
+          47.35        mean     1.92000     indexed       +0.00           1 \{2 2 0}
+          56.20        mean     1.63684     indexed       +0.02           1 \{3 1 1}
+          69.35        mean     1.35514 unexplained       +0.15           0 \{4 0 0}
+          76.45        mean     1.24600     indexed       -0.01           1 \{3 3 1}
+          47.35        mean     1.92000     indexed       +0.00           1 \{2 2 0}
+
+    Lines   6 indexed, 0 forbidden, 2 unexplained; mean miss 0.014 mm
+    Fits    none
+    Unseen  4: \{2 0 0} \{2 2 2} \{4 0 0} \{4 2 0}
+
+    """
+  with_tool(() => {
+    expect run_measured(changes, measured) == CommandResult { stdout: expected }
+  })
+}
+
+test "R fits a hexagonal cell that's given as P" with scenarios {
+  changes =
+    "--lengths 3.4646 3.4646 6.677 --angles 90 90 120 --centring P {chromium} --tolerance 0.15"
+  measured = "24.75\n30.92\n51.50\n51.75\n56.90\n69.80 a1\n70.05 a2\n"
+  expected = """
+    Cell    a = 3.4646, b = 3.4646, c = 6.677 Å; α = 90°, β = 90°, γ = 120°; centring P
+    Beam    Kα1 = 2.2897 Å, Kα2 = 2.293606 Å
+    Camera  radius 28.65 mm
+    Found   172 reflections in 20 families
+
+         arc/mm        beam         d/Å     verdict     miss/mm        near family
+          24.75        mean     2.73630     indexed       +0.00           1 \{1 0 1}
+          30.92        mean     2.22944     indexed       +0.03           2 \{1 0 2}
+          51.50        mean     1.46377     indexed       +0.00           1 \{2 0 1}
+          51.75        mean     1.45872     indexed       +0.00           1 \{1 0 4}
+          56.90        mean     1.36747     indexed       -0.03           2 \{1 1 3}
+          69.80          a1     1.21992     indexed       +0.01           1 \{1 0 5}
+          70.05          a2     1.22006     indexed       +0.00           1 \{1 0 5}
+
+    Lines   7 indexed, 0 forbidden, 0 unexplained; mean miss 0.012 mm
+    Fits    P C R
+    Unseen  11: \{0 0 1} \{0 0 2} \{1 0 0} \{1 0 3} \{1 1 0} \{1 1 1} \{0 0 4} \{1 1 2} \{2 0 0} \{0 0 5}
+
+    """
+  with_tool(() => {
+    expect run_measured(changes, measured) == CommandResult { stdout: expected }
+  })
+}
+
+test "a Kα2 reading isn't indexed by a ring that only Kα1 has" with scenarios {
+  changes = "--lengths 2.292 2.292 2.292 --centring P {chromium}"
+  measured = "30.00\n44.95\n87.45 a1\n87.45 a2\n"
+  expected = """
+    Cell    a = 2.292, b = 2.292, c = 2.292 Å; α = 90°, β = 90°, γ = 90°; centring P
+    Beam    Kα1 = 2.2897 Å, Kα2 = 2.293606 Å
+    Camera  radius 28.65 mm
+    Found   32 reflections in 4 families
+
+         arc/mm        beam         d/Å     verdict     miss/mm        near family
+          30.00        mean     2.29116     indexed       +0.01           1 \{1 0 0}
+          44.95        mean     1.62149     indexed       -0.03           1 \{1 1 0}
+          87.45          a1     1.14599     indexed       +0.01           1 \{2 0 0}
+          87.45          a2     1.14795 unexplained      +27.38           0 \{1 1 1}
+
+    Lines   3 indexed, 0 forbidden, 1 unexplained; mean miss 0.017 mm
+    Fits    none
+    Unseen  1: \{1 1 1}
+
+    """
+  with_tool(() => {
+    expect run_measured(changes, measured) == CommandResult { stdout: expected }
+  })
+}
+
+test "a reading whose wavelength has no rings has no miss or family" with scenarios {
+  changes = "--lengths 1.1452 1.1452 1.1452 --centring P {chromium}"
+  measured = "88.6\n90 a2\n"
+  expected = """
+    Cell    a = 1.1452, b = 1.1452, c = 1.1452 Å; α = 90°, β = 90°, γ = 90°; centring P
+    Beam    Kα1 = 2.2897 Å, Kα2 = 2.293606 Å
+    Camera  radius 28.65 mm
+    Found   6 reflections in 1 family
+
+         arc/mm        beam         d/Å     verdict     miss/mm        near family
+          88.60        mean     1.14585 unexplained           -           0 -
+          90.00          a2     1.14680 unexplained           -           0 -
+
+    Lines   0 indexed, 0 forbidden, 2 unexplained
+    Fits    none
+    Unseen  1: \{1 0 0}
+
+    """
+  with_tool(() => {
+    expect run_measured(changes, measured) == CommandResult { stdout: expected }
+  })
+}
