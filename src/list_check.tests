@@ -25,6 +25,10 @@ pub fn expect_list(printed: Str, setup: Setup) {
   for entry in entries { expect_entry(entry, setup) }
 }
 
+pub fn read_names(printed: Str) -> List<Hkl> {
+  printed.split('{').list()[1..].map(part => read_entry(part).name)
+}
+
 // The row has to be right for every triple under it, and not only for the one that names it.
 fn expect_entry(entry: Entry, setup: Setup) {
   [spacing, theta1, theta2, arc1, arc2, multiplicity] = entry.columns else panic("a row has six")

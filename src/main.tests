@@ -1,7 +1,8 @@
 // These tests run the real main on a simulated machine.
 import server/scenarios { CommandResult, read_file_bytes, run_command, set_disk_fault, write_file }
+import ./comparison_check { Model, draw_readings }
 import ./film_check { expect_film }
-import ./list_check { expect_list }
+import ./list_check { expect_list, read_names }
 import ./samples { Shape }
 import ./textbook { Setup }
 
@@ -14,13 +15,15 @@ fn run_iron(changes: Str) -> CommandResult {
   )
 }
 
-// Runs the command, which has to succeed, and compares what it makes with the textbook.
-fn expect_as_in_textbook(setup: Setup) {
+fn options_for(setup: Setup) -> Text {
   [a, b, c] = setup.lengths
   [alpha, beta, gamma] = setup.angles
-  result = run_command(
-    "--lengths {a} {b} {c} --angles {alpha} {beta} {gamma} --centring {setup.centring} --ka1 {setup.ka1} --ka2 {setup.ka2} --radius {setup.radius} -o film.ppm"
-  )
+  "--lengths {a} {b} {c} --angles {alpha} {beta} {gamma} --centring {setup.centring} --ka1 {setup.ka1} --ka2 {setup.ka2} --radius {setup.radius}"
+}
+
+// Runs the command, which has to succeed, and compares what it makes with the textbook.
+fn expect_as_in_textbook(setup: Setup) {
+  result = run_command("{options_for(setup)} -o film.ppm")
   expect result.exit_code == 0 and result.stderr == ""
   expect_list(result.stdout, setup)
   expect_film(read_file_bytes("film.ppm") else panic("no film was saved"), setup)
@@ -487,4 +490,37 @@ test "a reading whose wavelength has no rings has no miss or family" with scenar
   with_tool(() => {
     expect run_measured(changes, measured) == CommandResult { stdout: expected }
   })
+}
+
+// Compares films of random readings, at a fine tolerance and a coarse one.
+fn expect_as_in_model(setup: Setup, seed: Int) {
+  options = options_for(setup)
+  listed = read_names(run_iron(options).stdout)
+  listed_as_p = read_names(run_iron("{options} --centring P").stdout)
+  for film, tolerance in [0.002, 0.02, 0.02, 0.3] {
+    readings = draw_readings(setup, listed_as_p, tolerance, 4 * seed + film)
+    measured = readings.map(reading => "{reading.arc} {reading.mark}").join("\n")
+    printed = run_measured("{options} --tolerance {tolerance}", measured).stdout
+    expect printed.lines()[6..].map(line => line.words().list().join(" "))
+      == Model { setup, listed, listed_as_p, readings, tolerance }.lines()
+  }
+}
+
+test "each shape and centring is compared as the slow model does it" with scenarios {
+  (shape, centring) = (each(Shape.all), each(Centring.all))
+  if centring is :rhombohedral and shape is not :hexagonal { return }
+  [a, b, c] = shape.lengths
+  [alpha, beta, gamma] = shape.angles
+
+  // This doublet is wide, so that many families have a ring at only one or two wavelengths.
+  setup = Setup {
+    lengths: [a, b, c],
+    angles: [alpha, beta, gamma],
+    centring: centring.letter,
+    ka1: 2.2897,
+    ka2: 2.4,
+    radius: 2.5,
+  }
+
+  with_tool(() => expect_as_in_model(setup, 7 * Int(shape) + Int(centring)))
 }
