@@ -120,6 +120,16 @@ fn run(options: Options) {
       and identical(families, experiment.families())
   }
 
+  // So is the comparison, which is with the measurements that were read.
+  claim before report.write(experiment, camera, families, comparison, _) {
+    camera.radius == options.radius
+      and set_up(options) returns asked
+      and identical(experiment, asked)
+      and identical(families, experiment.families())
+      and last read_measurements returned some(measured)
+      and identical(comparison, Comparison(experiment, camera, families, measured))
+  }
+
   claim if succeeds { film.write_ppm returned _ }
   claim if succeeds {
     if options.measured is none { listing.write returned _ } else { report.write returned _ }
@@ -131,6 +141,18 @@ fn run(options: Options) {
   }
 
   claim if succeeds { io.save_or_print returned _ }
+
+  // No file is written but the film and the standard output, and neither is the measured file.
+  claim never uses files except [files.read, io.save_or_print]
+  claim before io.save_or_print(_, _) {
+    if options.measured is some(file) {
+      io.is_same_file(options.out.path(), file.path()) returned false
+    }
+  }
+
+  claim before io.with_stdout(_) {
+    if options.measured is some(file) { is_lists_file(file.path()) returned false }
+  }
 
   // There's never a film or a list for R on axes that it isn't defined on.
   claim if options.centring is :rhombohedral and not options.has_axes_for_r(5.1e-13) {
@@ -166,6 +188,10 @@ fn run(options: Options) {
 
 // Returns none without --measured. It fails if the run's output would change the measured file.
 fn read_measurements(options: Options, camera: Camera) -> Measurements? {
+  claim if succeeds and result is some(measurements) {
+    measurements.tolerance == (options.tolerance else 0.1)
+  }
+
   path = (try options.measured).path()
   contents = io.read(path) catch e { fail Failure.bad_input("couldn't read --measured: {e}") }
   parsed = readings.parse(contents, camera) catch e { fail Failure.bad_input("--measured: {e}") }
