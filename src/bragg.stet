@@ -20,6 +20,15 @@ pub type Doublet { pub readonly alpha1: F64, pub readonly alpha2: F64? }
   claim if @alpha2 is some(angle) { not (angle < @alpha1) }
 
 pub fn Beam.wavelength(self, component: Component) -> Length {
+  claim if component is :alpha1 { result == @alpha1 }
+  claim if component is :alpha2 { result == @alpha2 }
+  claim if component is :unsplit {
+    (result - (2.0 * @alpha1 + @alpha2) / 3.0).abs() <= 1e-14 * @alpha2
+  }
+
+  // So a family with a ring at any wavelength has one for Kα1, and is listed.
+  claim result >= @alpha1
+
   match component {
     :alpha1 => @alpha1
     :alpha2 => @alpha2

@@ -1,4 +1,6 @@
 // Compares a cell's rings with the ones that were measured on a film.
+part proofs/comparison
+
 import ./bragg { Beam, Component }
 import ./camera { Camera }
 import ./centring { Centring }
@@ -32,14 +34,50 @@ pub fn Comparison.new(
   families: [Family],
   measurements: Measurements,
 ) -> Comparison {
+  // There's a row for each reading, in order.
+  claim result.rows.size == measurements.readings.size
+  claim every at, row in result.rows { row.reading == measurements.readings[at] }
+
+  // A reading is indexed exactly when an allowed ring is near it, and none is nearer than the one
+  // named.
+  claim every row in result.rows {
+    row.is_right_about(families, camera, experiment.beam, measurements.tolerance)
+  }
+
+  // Any other is forbidden exactly when one of P's is near, and then it names the nearest of those.
+  claim if experiment.centring is not :primitive {
+    every row in result.rows {
+      row.is_right_about_p(
+        experiment.as_primitive().families(),
+        camera,
+        experiment.beam,
+        measurements.tolerance,
+      )
+    }
+  }
+
+  claim if experiment.centring is :primitive {
+    every row in result.rows { row.verdict is not :forbidden }
+  }
+
   allowed = RingSets(families, camera, experiment.beam)
   if experiment.centring is :primitive {
-    return compare(experiment, camera, families, allowed, allowed, measurements)
+    comparison = compare(experiment, camera, families, allowed, allowed, measurements)
+    proof rows_are_right(
+      comparison.rows, allowed, allowed, families, families, camera, experiment.beam,
+      measurements.tolerance,
+    )
+    return comparison
   }
 
   primitive_families = experiment.as_primitive().families()
   primitive = RingSets(primitive_families, camera, experiment.beam)
-  compare(experiment, camera, families, allowed, primitive, measurements)
+  comparison = compare(experiment, camera, families, allowed, primitive, measurements)
+  proof rows_are_right(
+    comparison.rows, allowed, primitive, families, primitive_families, camera, experiment.beam,
+    measurements.tolerance,
+  )
+  comparison
 }
 
 fn compare(
@@ -50,6 +88,16 @@ fn compare(
   primitive: RingSets,
   measurements: Measurements,
 ) -> Comparison {
+  claim result.rows.size == measurements.readings.size
+  claim every at, row in result.rows { row.reading == measurements.readings[at] }
+  claim every row in result.rows {
+    row.follows(
+      allowed.of(row.reading.component),
+      primitive.of(row.reading.component),
+      measurements.tolerance,
+    )
+  }
+
   rows = measurements.readings.map(reading => {
     Reading { arc, component } = reading
     spacing = bragg.spacing_at(experiment.beam.wavelength(component), camera.theta(arc))
@@ -71,6 +119,8 @@ fn judge(
   primitive: Rings,
   tolerance: Tolerance,
 ) -> Row {
+  claim result.reading == reading and result.follows(allowed, primitive, tolerance)
+
   near_count = allowed.near(reading.arc, tolerance).size
   verdict: Verdict = if near_count > 0 {
     :indexed
@@ -112,6 +162,8 @@ pub fn Comparison.mean_miss(self) -> F64? {
 type RingSets { alpha1: Rings, alpha2: Rings, unsplit: Rings }
 
 fn RingSets.new(families: [Family], camera: Camera, beam: Beam) -> RingSets {
+  claim result.are_of(families, camera, beam)
+
   RingSets {
     alpha1: Rings(families, camera, beam.wavelength(:alpha1)),
     alpha2: Rings(families, camera, beam.wavelength(:alpha2)),

@@ -65,6 +65,10 @@ pub fn Experiment.new(cell: Cell, centring: Centring, beam: Beam) -> Experiment 
 
 // The same cell and beam, with no reflection forbidden.
 pub fn Experiment.as_primitive(self) -> Experiment {
+  claim identical(result.cell, @cell)
+    and identical(result.beam, @beam)
+    and result.centring is :primitive
+
   Experiment { ..self, centring: :primitive, symmetry: Symmetry(@cell, :primitive) }
 }
 

@@ -1,5 +1,7 @@
 // The rings at one wavelength, in order along the film, and which of them are near a measured arc.
-import ./bragg
+part proofs/rings
+
+import ./bragg { bragg_angle }
 import ./camera { Arc, Camera }
 import ./cell { Length }
 import ./miller { Hkl }
@@ -13,9 +15,14 @@ const same_spacing = 1e-12
 pub data Ring { arc: Arc, family: read Family }
 
 // A cell can have millions, so they're sorted by arc and searched by halving.
-pub type Rings { sorted: List<Ring> }
+pub type Rings { pub readonly sorted: List<Ring> }
+  claim every i in 0..@sorted.size {
+    every j in i..@sorted.size { @sorted[i].arc <= @sorted[j].arc }
+  }
 
 pub fn Rings.new(families: [Family], camera: Camera, wavelength: Length) -> Rings {
+  claim result.are_of(families, camera, wavelength)
+
   var sorted = List<Ring>()
   for family in families {
     if arc_of(family, camera, wavelength) is some(arc) { sorted.push(Ring { arc, family }) }
@@ -27,11 +34,16 @@ pub fn Rings.new(families: [Family], camera: Camera, wavelength: Length) -> Ring
 
 // Returns none if the family has no ring at this wavelength.
 pub fn arc_of(family: Family, camera: Camera, wavelength: Length) -> Arc? {
+  claim (result is not none) == has_ring(family, wavelength)
+  claim if result is some(arc) { identical(arc, ring_arc(family, camera, wavelength)) }
+
   camera.arc(try bragg.angle(wavelength, family.spacing))
 }
 
 // The rings that the arc misses by at most the tolerance, either way.
 pub fn Rings.near(self, arc: Arc, tolerance: Tolerance) -> [Ring] {
+  claim result.is_empty() == not @has_near(arc, tolerance)
+
   first = @sorted.partition_point(ring => arc - ring.arc > tolerance)
   end = @sorted.partition_point(ring => arc - ring.arc >= -tolerance)
   @sorted[first..end]
@@ -42,6 +54,11 @@ pub data Nearest { miss: F64, names: List<Hkl> }
 
 // Returns none if there are no rings at all.
 pub fn Rings.nearest(self, arc: Arc) -> Nearest? {
+  claim (result is none) == @sorted.is_empty()
+  claim if result is some(nearest) {
+    @has_none_nearer(arc, nearest.miss) and @is_named_by(nearest, arc)
+  }
+
   at = try @find_nearest(arc)
   ring = @sorted[at]
   var first = at, end = at + 1
@@ -54,12 +71,17 @@ pub fn Rings.nearest(self, arc: Arc) -> Nearest? {
 
 // Of two that are equally near, this finds the inner one, whose spacing is wider.
 fn Rings.find_nearest(self, arc: Arc) -> Size? {
+  claim (result is none) == @sorted.is_empty()
+  claim if result is some(at) {
+    at < @sorted.size and @has_none_nearer(arc, arc - @sorted[at].arc)
+  }
+
   if @sorted.is_empty() { return none }
   outer = @sorted.partition_point(ring => ring.arc < arc)
   if outer == 0 { return outer }
   inner = outer - 1
   if outer == @sorted.size { return inner }
-  if arc - @sorted[inner].arc <= @sorted[outer].arc - arc { inner } else { outer }
+  if (arc - @sorted[inner].arc).abs() <= (arc - @sorted[outer].arc).abs() { inner } else { outer }
 }
 
 pub fn share_ring(family: Family, other: Family) -> Bool {
