@@ -27,7 +27,7 @@ None.
 - Any other R is bad input: the command exits with 2, prints no list, and neither creates nor changes `--out`. Its one message gives the axes that R needs, and says that a cell on rhombohedral axes is given as P. If the input is bad in another way too, either reason may be given.
 - Angles that enclose no volume are refused, and so are those that enclose less than about 0.00003 abc.
 - Lengths and wavelengths are from 0.001 to 1,000,000 Å, and the radius is from 1 to 10,000 mm, so that the arithmetic stays finite and the picture can be made.
-- A cell with over 20 million triples to search, about (4a/λ)(4b/λ)(4c/λ), is refused, since the list is held in memory. That's a cube of 103 Å in copper radiation, and takes up to 1.2 GB.
+- A cell with over 20 million triples to search, about (4a/λ)(4b/λ)(4c/λ), is refused, since the list is held in memory. That's a cube of 103 Å in copper radiation, and takes up to 1.2 GB, or 1.6 GB with `--measured`.
 - The film is in the Straumanis mounting, with holes 5 mm across at a quarter and three quarters of its length. A ring that falls inside a hole is listed but can't be seen.
 - A ring's intensity is its multiplicity, and half of that for Kα2.
 - Darkness is relative to the strongest ring, with no least darkness.
@@ -42,6 +42,7 @@ None.
 - A reading is compared only with the rings at its own wavelength. A ring is near if the unrounded miss, either way, is at most the tolerance.
 - A row's miss is from the nearest allowed ring, however far, or from the nearest of P's if it's forbidden. Of two equally near, it's from the wider spacing. A miss that rounds to zero is +0.00.
 - A row names every family whose spacing agrees with that ring's to one part in 10¹², by their names' largest h, then k, then l. A forbidden row's families are named as P's list would name them.
+- The comparison's counts have no commas, unlike the heading's.
 - `Fits` tries P, A, B, C, I, F and R in that order, and R only on axes where it's accepted.
 - `Unseen` counts the listed families that are near no reading, and whose Kα1 arc is from 2.5 mm to the largest reading, whatever its mark. It names the first ten, widest first, with shared rings ordered as in a row.
 - The command exits with 0 whatever the verdicts. A measured file that's unreadable or bad exits with 2, prints nothing on standard output, and leaves `--out` alone.

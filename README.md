@@ -1,6 +1,6 @@
 # Debye Film Simulator
 
-Checks a fitted unit cell against a powder film. It lists the reflections that the cell's centring allows, and saves the Debye-Scherrer strip that the camera would record, as a PPM picture.
+Checks a fitted unit cell against a powder film. It lists the reflections that the cell's centring allows, and saves the Debye-Scherrer strip that the camera would record, as a PPM picture. Given the rings that you measured on a real film, it says which of them the cell explains.
 
 ## Running it
 Build it with `stet build`, which writes tmp/main. For aluminium in copper radiation:
@@ -30,6 +30,45 @@ Darkness is relative to the strongest ring. In a cell of about 40 Å or more, th
 
 It exits with 2 for bad input, and with 1 if the film or the list can't be written. If the list's reader stops early, as `head` does, it ends quietly with 141.
 
+## Comparing with your film
+Put your readings in a file, one to a line, in any order. Each is an arc in millimetres, as the list measures it, so halve a distance that you took across the hole. Add `a1` or `a2` for half of a split doublet. An unmarked reading is an unsplit doublet, whose wavelength is (2 Kα1 + Kα2) / 3. There may be up to 1,000, and `#` starts a comment.
+
+    # aluminium wire
+    19.30
+    22.38
+    26.65
+    41.25
+    81.25 a1  # sharp
+
+Pass the file as `--measured`. Here aluminium is wrongly given as I:
+
+    tmp/main --lengths 4.0495 4.0495 4.0495 --angles 90 90 90 --centring I \
+      --ka1 1.540562 --ka2 1.54439 --radius 28.65 --out tmp/aluminium.ppm --measured rings.txt
+
+The film is saved as usual, and after the heading this replaces the list:
+
+         arc/mm        beam         d/Å     verdict     miss/mm        near family
+          19.30        mean     2.33265   forbidden       +0.05           0 {1 1 1}
+          22.38        mean     2.02489     indexed       +0.00           1 {2 0 0}
+          26.65        mean     1.71885 unexplained       -1.15           0 {2 1 1}
+          41.25        mean     1.16929     indexed       -0.01           1 {2 2 2}
+          81.25          a1     0.77936   forbidden       -0.02           0 {5 1 1} {3 3 3}
+
+    Lines   2 indexed, 2 forbidden, 1 unexplained; mean miss 0.007 mm
+    Fits    none
+    Unseen  13: {1 1 0} {2 1 1} {2 2 0} {3 1 0} {3 2 1} {4 0 0} {4 1 1} {3 3 0} {4 2 0} {3 3 2}
+
+A ring is near a reading if they're at most 0.1 mm apart, at the reading's wavelength. `--tolerance MM` sets that, from 0.001 to 10. A reading is `indexed` if an allowed ring is near, `forbidden` if only a ring that the cell would have as P is, and otherwise `unexplained`.
+
+- `d/Å` is the reading's own spacing, and `near` counts the allowed families that are near it.
+- `miss` is the reading's arc less that of the nearest allowed ring, or of P's nearest if it's forbidden. `family` names all that share that ring.
+- `Fits` gives each centring that would index every reading. Without the stray 26.65, that's `P A B C F` here.
+- `Unseen` counts the listed families that are near no reading, from the exit hole's edge to your largest reading, and names the first ten.
+
+**A crowded cell indexes readings by chance.** Zirconia has 363 families, and in this camera and beam over 60% of its film beyond 25 mm is near some ring. So for such a cell, go by the low-angle readings, and use the smallest tolerance that your measuring allows.
+
+It exits with 0 whatever the verdicts. A bad reading is bad input, and the message gives its line. The command refuses to send the film or the comparison to the measured file.
+
 ## What's proved
 These hold for every cell, beam and camera that the command accepts, with the computer's rounding taken into account. They're about runs that finish: that none crashes is only tested.
 
@@ -42,18 +81,22 @@ These hold for every cell, beam and camera that the command accepts, with the co
 - A family's Kα2 angle is never below its Kα1 angle. The code holds it there if rounding would swap them.
 - A ring is drawn only when its sin θ is at most one, with that same allowance. A point's colour differs from a blank film's only if its arc is within 0.5 mm of such a ring, of a listed family.
 - Before the lines are given their width, each ring is at its arc to the nearest 0.01 mm, with an intensity in proportion to its multiplicity, and half as much for Kα2.
-- Once the options are read, each is used as its name says. A run that succeeds has passed all of that cell's families, and that radius, to both the film and the list, and has saved to `--out`.
+- Once the options are read, each is used as its name says. A run that succeeds has passed all of that cell's families, and that radius, to the film and to the list, or with `--measured` to the comparison, and has saved to `--out`.
+- The comparison has a row for each reading that was read, in order. It's indexed exactly when a listed family has a ring within the tolerance at its wavelength, and otherwise forbidden exactly when a family of P's has one.
+- A row's miss is from the ring of a family that it names, and no allowed ring is nearer. Nor is any of P's, if it's forbidden. Each other family that it names has that spacing, to one part in 10¹². It has no miss only if there's no allowed ring at its wavelength, and it isn't forbidden.
+- No file is written but `--out` and the standard output, and with `--measured`, neither is written until it's been found not to be the measured file. Telling whether two names are one file is only tested.
 
 The slack is 10⁻¹¹ / V², where V is the volume that the cell would have with edges of 1. That's one part in 10¹¹ with right angles, and 1% in the flattest cell that's accepted.
 
-Apart from the check on R's axes, the proofs start from the cosines of the cell's angles, and end at the families and at the colour of a point. The claims are beside the code in src/, and the longer arguments are in src/proofs/.
+Apart from the check on R's axes, the proofs start from the cosines of the cell's angles, and end at the families, the colour of a point and the comparison's rows, before they're printed. The claims are beside the code in src/, and the longer arguments are in src/proofs/.
 
 ## What's checked as it runs
-- That each option is in its range, and that each cosine is from -1 to 1.
+- That each option and each reading is in its range, and that each cosine is from -1 to 1.
 
 ## What's only tested
 - The values of cosines and arcsines, against published spacings and angles.
 - That a family has all the triples that symmetry makes equivalent, however the axes are named and pointed, and which of them names it.
 - Reading the options, and the printed list. Its heading, columns, triples and order are compared with the textbook's formulas, for every shape of cell and every centring.
 - The picture: which arc passes through each pixel, that every ring with over 2% of the strongest's exposure shows, that stronger rings are darker, that doublets split at high angle, and the holes. Eight rows of pixels are compared with the textbook's rings, for every shape of cell and for radii from 1 to 90 mm.
-- The exit codes and messages, the limit on the search's size, telling whether `--out` is the list's file, and what's kept when the film or the list can't be written.
+- Reading the measured file, and the printed comparison. That includes a reading's spacing, the count of near families, which of two equally near rings is taken, that every family on a shared ring is named, their order, and the `Lines`, `Fits` and `Unseen` lines. Random readings are compared with a slow model, for every shape of cell and every centring.
+- The exit codes and messages, the limit on the search's size, telling whether `--out` is the list's file or the measured one, and what's kept when the film or the list can't be written.
