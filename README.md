@@ -84,7 +84,7 @@ These hold for every cell, beam and camera that the command accepts, with the co
 - Once the options are read, each is used as its name says. A run that succeeds has passed all of that cell's families, and that radius, to the film and to the list, or with `--measured` to the comparison, and has saved to `--out`.
 - The comparison has a row for each reading that was read, in order. It's indexed exactly when a listed family has a ring within the tolerance at its wavelength, and otherwise forbidden exactly when a family of P's has one.
 - A row's miss is from the ring of a family that it names, and no allowed ring is nearer. Nor is any of P's, if it's forbidden. Each other family that it names has that spacing, to one part in 10¹². It has no miss only if there's no allowed ring at its wavelength, and it isn't forbidden.
-- No file is written but `--out` and the standard output, and with `--measured`, neither is written until it's been found not to be the measured file. Telling whether two names are one file is only tested.
+- Apart from error messages, nothing is written but `--out` and the standard output. With `--measured`, neither is written until it's been found not to be the measured file. Telling whether two names are one file is only tested.
 
 The slack is 10⁻¹¹ / V², where V is the volume that the cell would have with edges of 1. That's one part in 10¹¹ with right angles, and 1% in the flattest cell that's accepted.
 
