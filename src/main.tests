@@ -507,6 +507,7 @@ fn expect_as_in_model(setup: Setup, seed: Int) {
 }
 
 test "each shape and centring is compared as the slow model does it" with scenarios {
+  set_time_limit(120s)
   (shape, centring) = (each(Shape.all), each(Centring.all))
   if centring is :rhombohedral and shape is not :hexagonal { return }
   [a, b, c] = shape.lengths
