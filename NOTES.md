@@ -1,7 +1,7 @@
 # Notes
 
 ## Open questions about the spec
-None.
+- Should a `b` reading be allowed a larger search? Kβ reaches reflections that the list doesn't, and the ticket doesn't say what happens when there are too many. For now the limit of 20 million triples holds at Kβ too, but only if a reading is marked `b`. So in copper radiation, a cube of 94 to 103 Å can be compared only without its `b` readings.
 
 ## Rules that must always hold
 1. A reflection that the camera can reach is omitted exactly when the centring forbids it.
@@ -14,10 +14,12 @@ None.
 8. A reading is indexed exactly when a reflection that my centring allows has a ring near it at its wavelength, and no allowed ring is nearer than the one named.
 9. My measured file is never changed.
 10. Without `--measured`, I get the list, and the film is the same with it or without.
+11. Giving `--kb` changes neither the film nor the row of any reading that isn't marked `b`.
 
 ## Other rules
 - The list ends where Kα1's sin θ passes one, and 0 0 0 is no reflection.
-- A Kα2 that's shorter than Kα1 is refused.
+- A Kα2 that's shorter than Kα1 is refused. So is a Kβ that isn't shorter than Kα1, and `--kb` without `--measured`.
+- With `--kb`, the heading's `Beam` line ends with Kβ. `Found` still counts the list, and no Kβ rings are drawn.
 - A sin θ within one part in 10¹² above one is taken as one, since that's rounding.
 - A family is the triples that the symmetry of the cell, as given, makes equivalent. Two families may share a ring, as cubic {333} and {511} do.
 - The cell isn't searched for symmetry that its axes hide.
@@ -27,7 +29,7 @@ None.
 - Any other R is bad input: the command exits with 2, prints no list, and neither creates nor changes `--out`. Its one message gives the axes that R needs, and says that a cell on rhombohedral axes is given as P. If the input is bad in another way too, either reason may be given.
 - Angles that enclose no volume are refused, and so are those that enclose less than about 0.00003 abc.
 - Lengths and wavelengths are from 0.001 to 1,000,000 Å, and the radius is from 1 to 10,000 mm, so that the arithmetic stays finite and the picture can be made.
-- A cell with over 20 million triples to search, about (4a/λ)(4b/λ)(4c/λ), is refused, since the list is held in memory. That's a cube of 103 Å in copper radiation, and takes up to 1.2 GB, or 1.6 GB with `--measured`.
+- A cell with over 20 million triples to search, about (4a/λ)(4b/λ)(4c/λ), is refused, since the list is held in memory. That's a cube of 103 Å in copper radiation, and takes up to 1.2 GB, or 1.6 GB with `--measured`. λ is Kα1, or Kβ if a reading is marked `b`.
 - The film is in the Straumanis mounting, with holes 5 mm across at a quarter and three quarters of its length. A ring that falls inside a hole is listed but can't be seen.
 - A ring's intensity is its multiplicity, and half of that for Kα2.
 - Darkness is relative to the strongest ring, with no least darkness.
@@ -37,9 +39,11 @@ None.
 - `--out` is replaced if it exists, and is left as it was if the save fails. A run that's interrupted leaves a hidden, partial file beside it, which the next save there clears.
 - `--out` is refused if it's the file that the list is going to. A pipe that's given both gets the film and then the list.
 - `--measured` has 1 to 1,000 readings, each from 0.01 to π × radius. `--tolerance` is from 0.001 to 10 mm, and is refused without `--measured`.
-- A reading's arc is a decimal number with a point, and may have a sign or an exponent. Its mark is `a1` or `a2` in lower case, after a space or a tab. Anything else before `#` is malformed, `mean` included. A byte-order mark is skipped, and a comment needn't be UTF-8.
+- A reading's arc is a decimal number with a point, and may have a sign or an exponent. Its mark is `a1`, `a2` or `b` in lower case, after a space or a tab. Anything else before `#` is malformed, `mean` included. A byte-order mark is skipped, and a comment needn't be UTF-8.
+- A `b` reading without `--kb` is a bad reading, and its message says that it needs `--kb`.
 - A bad reading's message gives its line, counting blank lines and comments. Only the first is reported.
-- A reading is compared only with the rings at its own wavelength. A ring is near if the unrounded miss, either way, is at most the tolerance.
+- A reading is compared only with the rings at its own wavelength, so an unmarked one is never tried as Kβ. A ring is near if the unrounded miss, either way, is at most the tolerance.
+- A `b` reading is compared with every reflection that has a Kβ ring, including those past the end of the list, in its row and in `Fits`. So it may name a family that isn't listed.
 - A row's miss is from the nearest allowed ring, however far, or from the nearest of P's if it's forbidden. Of two equally near, it's from the wider spacing. A miss that rounds to zero is +0.00.
 - A row names every family whose spacing agrees with that ring's to one part in 10¹², by their names' largest h, then k, then l. A forbidden row's families are named as P's list would name them.
 - The comparison's counts have no commas, unlike the heading's.
