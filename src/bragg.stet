@@ -1,8 +1,10 @@
-// Bragg's law, for the two wavelengths of a Kα doublet.
+// Bragg's law, for the two wavelengths of a Kα doublet, and for Kβ.
 import ./cell { Length }
 
-pub data Beam { alpha1: Length, alpha2: Length }
-  where alpha1 <= alpha2, "the Kα2 wavelength can't be shorter than the Kα1 wavelength"
+pub data Beam { alpha1: Length, alpha2: Length, beta: Length? = none }
+  where alpha1 <= alpha2, "the Kα2 wavelength can't be shorter than the Kα1 wavelength",
+    beta is not some(length) or length < alpha1,
+    "the Kβ wavelength has to be shorter than the Kα1 wavelength"
 
 // What a measured ring is: one half of a split doublet, or a whole one that isn't split.
 pub table Component | label: Str {

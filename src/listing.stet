@@ -15,10 +15,11 @@ pub fn write<E>(experiment: Experiment, camera: Camera, families: [Family], add:
 pub fn heading(experiment: Experiment, camera: Camera, families: [Family]) -> Text {
   [a, b, c] = experiment.cell.lengths
   [alpha, beta, gamma] = experiment.cell.angles
+  kb = experiment.beam.beta.map(length => ", Kβ = {length} Å") else ""
   reflections = families.sum(family => family.multiplicity())
   """
     Cell    a = {a}, b = {b}, c = {c} Å; α = {alpha}°, β = {beta}°, γ = {gamma}°; centring {experiment.centring}
-    Beam    Kα1 = {experiment.beam.alpha1} Å, Kα2 = {experiment.beam.alpha2} Å
+    Beam    Kα1 = {experiment.beam.alpha1} Å, Kα2 = {experiment.beam.alpha2} Å{kb}
     Camera  radius {camera.radius} mm
     Found   {reflections.with_noun("reflection", "reflections")} in {families.size.with_noun("family", "families")}
 

@@ -25,12 +25,15 @@ data Options {
   centring: Centring,                 // P, A, B, C, I, F, or R on hexagonal axes
   ka1: Length,                        // the Kα1 wavelength, in ångströms
   ka2: Length,                        // the Kα2 wavelength, in ångströms
+  kb: Length?,                        // the Kβ wavelength, in ångströms, for readings marked b
   radius: Radius,                     // the camera's radius, in millimetres
   out: cli.File,                      // where to save the film, as a PPM picture
   measured: cli.File?,                // arcs measured on a real film, to compare with the cell
   tolerance: Tolerance?,              // how far a reading may miss a ring, in mm (default 0.1)
 }
   where ka1 <= ka2, "--ka2 can't be shorter than --ka1",
+    kb is not some(length) or length < ka1, "--kb has to be shorter than --ka1",
+    kb is none or measured is not none, "--kb needs --measured",
     tolerance is none or measured is not none, "--tolerance needs --measured"
 
 Options is cli.Cli {
@@ -39,6 +42,7 @@ Options is cli.Cli {
   centring as "--centring LETTER",
   ka1 as "--ka1 LENGTH",
   ka2 as "--ka2 LENGTH",
+  kb as "--kb LENGTH",
   radius as "--radius MM",
   out as "-o --out FILE",
   measured as "--measured FILE",
@@ -55,6 +59,7 @@ fn set_up(options: Options) -> Experiment {
       and (result.cell.angles[0], result.cell.angles[1], result.cell.angles[2]) == options.angles
       and result.centring == options.centring
       and (result.beam.alpha1, result.beam.alpha2) == (options.ka1, options.ka2)
+      and result.beam.beta == options.kb
   }
 
   // R is refused on other axes.
@@ -84,6 +89,7 @@ fn set_up(options: Options) -> Experiment {
   Experiment(unit_cell, options.centring, Beam {
     alpha1: options.ka1,
     alpha2: options.ka2,
+    beta: options.kb,
   }) catch _ {
     fail Failure.bad_input(
       "that's over {pattern.max_triples.with_commas()} triples to search: are the lengths and wavelengths all in ångströms?"

@@ -108,6 +108,7 @@ test "bad input is refused, with the reason" with scenarios {
     ("--angles 120 120 120", "those angles make no cell"),
     ("--ka1 nan", "--ka1 has to be a number"),
     ("--ka2 1.5", "--ka2 can't be shorter than --ka1"),
+    ("--kb 1.392218", "--kb needs --measured"),
     ("--tolerance 0.1", "--tolerance needs --measured"),
     ("--radius 0", "--radius: has to be from 1 to 10,000 mm"),
     ("--radius 0.99", "--radius: has to be from 1 to 10,000 mm"),
@@ -316,6 +317,10 @@ test "bad measurements are refused, with the reason, and --out is left alone" wi
     ("--measured .", "19.30\n", "couldn't read --measured"),
     ("--tolerance 0.00099", "19.30\n", "--tolerance: has to be from 0.001 to 10 mm"),
     ("--tolerance 10.01", "19.30\n", "--tolerance: has to be from 0.001 to 10 mm"),
+    ("--kb 0.00099", "19.30\n", "--kb: has to be from 0.001 to 1,000,000"),
+    ("--kb 1000001", "19.30\n", "--kb: has to be from 0.001 to 1,000,000"),
+    ("--kb 1.540562", "19.25\n17.30 b\n", "--kb has to be shorter than --ka1"),
+    ("--kb 1.541", "19.30\n", "--kb has to be shorter than --ka1"),
     ("--out rings.txt", "19.30\n22.38\n", "--out is the measured file"),
     ("--out ./rings.txt", "19.30\n22.38\n", "--out is the measured file"),
   )
@@ -489,6 +494,18 @@ test "a reading whose wavelength has no rings has no miss or family" with scenar
     """
   with_tool(() => {
     expect run_measured(changes, measured) == CommandResult { stdout: expected }
+  })
+}
+
+test "--kb ends the heading's Beam line, and changes nothing else unless it's used" with scenarios {
+  // 17.30 is 111's Kβ ring, but it isn't marked. The shortest Kβ is far too short to search at.
+  measured = "19.30\n22.38\n17.30\n81.25 a1\n82.30 a2\n"
+  kb = each("1.392218", "1.5405619", "0.001")
+  with_tool(() => {
+    without = run_measured(aluminium, measured).stdout
+    expect run_measured("{aluminium} --kb {kb} --out other.ppm", measured)
+      == CommandResult { stdout: without.replace("1.54439 Å\n", "1.54439 Å, Kβ = {kb} Å\n") }
+    expect read_file_bytes("other.ppm") == read_file_bytes("film.ppm")
   })
 }
 
