@@ -6,11 +6,12 @@ pub data Beam { alpha1: Length, alpha2: Length, beta: Length? = none }
     beta is not some(length) or length < alpha1,
     "the Kβ wavelength has to be shorter than the Kα1 wavelength"
 
-// What a measured ring is: one half of a split doublet, or a whole one that isn't split.
+// What a measured ring is: one half of a split doublet, a whole one that isn't split, or a Kβ line.
 pub table Component | label: Str {
   alpha1            | "a1"
   alpha2            | "a2"
   unsplit           | "mean"
+  beta              | "b"
 }
 
 // A sine that's exactly one on paper can come out this far above it.
@@ -21,19 +22,25 @@ pub type Doublet { pub readonly alpha1: F64, pub readonly alpha2: F64? }
   // The Kα2 ring is never at a smaller angle than the Kα1 ring.
   claim if @alpha2 is some(angle) { not (angle < @alpha1) }
 
+// Whether its wavelength was given.
+pub fn Beam.has(self, component: Component) -> Bool { component is not :beta or @beta is not none }
+
 pub fn Beam.wavelength(self, component: Component) -> Length {
+  require @has(component)
   claim if component is :alpha1 { result == @alpha1 }
   claim if component is :alpha2 { result == @alpha2 }
+  claim if component is :beta { result == @beta }
   claim if component is :unsplit {
     (result - (2.0 * @alpha1 + @alpha2) / 3.0).abs() <= 1e-14 * @alpha2
   }
 
-  // So a family with a ring at any wavelength has one for Kα1, and is listed.
-  claim result >= @alpha1
+  // So a family with a ring at any wavelength but Kβ has one for Kα1, and is listed.
+  claim if component is not :beta { result >= @alpha1 }
 
   match component {
     :alpha1 => @alpha1
     :alpha2 => @alpha2
+    :beta => @beta else panic("the beam has Kβ")
 
     // This is (2 Kα1 + Kα2) / 3, in a form that can't round to below Kα1, where the list ends.
     :unsplit => @alpha1 + (@alpha2 - @alpha1) / 3.0

@@ -27,28 +27,31 @@ pub data Comparison {
   unseen: Unseen,
 }
 
-// `families` are the experiment's own, which the caller has already found.
+// `families` are the experiment's own, which the caller has already found. It fails if a reading is
+// Kβ, and there are too many triples to search at that wavelength.
 pub fn Comparison.new(
   experiment: Experiment,
   camera: Camera,
   families: [Family],
   measurements: Measurements,
 ) -> Comparison {
+  require measurements.readings.all(reading => experiment.beam.has(reading.component))
+
+  // Kβ is no reason to fail unless a reading is marked with it.
+  claim if not measurements.has_beta() { succeeds }
+
   // There's a row for each reading, in order.
-  claim result.rows.size == measurements.readings.size
-  claim every at, row in result.rows { row.reading == measurements.readings[at] }
+  claim if succeeds { result.rows.size == measurements.readings.size }
+  claim if succeeds {
+    every at, row in result.rows { row.reading == measurements.readings[at] }
+  }
 
   // A reading is indexed exactly when an allowed ring is near it, and none is nearer than the one
   // named.
-  claim every row in result.rows {
-    row.is_right_about(families, camera, experiment.beam, measurements.tolerance)
-  }
-
-  // Any other is forbidden exactly when one of P's is near, and then it names the nearest of those.
-  claim if experiment.centring is not :primitive {
-    every row in result.rows {
-      row.is_right_about_p(
-        experiment.as_primitive().families(),
+  claim if succeeds {
+    families_at_beta(experiment, measurements) returns at_beta and every row in result.rows {
+      row.is_right_about(
+        candidates(row.reading.component, families, at_beta),
         camera,
         experiment.beam,
         measurements.tolerance,
@@ -56,28 +59,52 @@ pub fn Comparison.new(
     }
   }
 
-  claim if experiment.centring is :primitive {
+  // Any other is forbidden exactly when one of P's is near, and then it names the nearest of those.
+  claim if succeeds and experiment.centring is not :primitive {
+    families_at_beta(experiment.as_primitive(), measurements) returns at_beta
+      and every row in result.rows {
+        row.is_right_about_p(
+          candidates(row.reading.component, experiment.as_primitive().families(), at_beta),
+          camera,
+          experiment.beam,
+          measurements.tolerance,
+        )
+      }
+  }
+
+  claim if succeeds and experiment.centring is :primitive {
     every row in result.rows { row.verdict is not :forbidden }
   }
 
-  allowed = RingSets(families, camera, experiment.beam)
+  at_beta = families_at_beta(experiment, measurements)
+  allowed = RingSets(families, at_beta, camera, experiment.beam)
   if experiment.centring is :primitive {
     comparison = compare(experiment, camera, families, allowed, allowed, measurements)
     proof rows_are_right(
-      comparison.rows, allowed, allowed, families, families, camera, experiment.beam,
-      measurements.tolerance,
+      comparison.rows, allowed, allowed, families, at_beta, families, at_beta, camera,
+      experiment.beam, measurements.tolerance,
     )
     return comparison
   }
 
   primitive_families = experiment.as_primitive().families()
-  primitive = RingSets(primitive_families, camera, experiment.beam)
+  primitive_at_beta = families_at_beta(experiment.as_primitive(), measurements)
+  primitive = RingSets(primitive_families, primitive_at_beta, camera, experiment.beam)
   comparison = compare(experiment, camera, families, allowed, primitive, measurements)
   proof rows_are_right(
-    comparison.rows, allowed, primitive, families, primitive_families, camera, experiment.beam,
-    measurements.tolerance,
+    comparison.rows, allowed, primitive, families, at_beta, primitive_families, primitive_at_beta,
+    camera, experiment.beam, measurements.tolerance,
   )
   comparison
+}
+
+fn Measurements.has_beta(self) -> Bool { @readings.any(reading => reading.component is :beta) }
+
+// Kβ is shorter than Kα1, so it reaches families that aren't listed. They're only looked for if a
+// reading needs them.
+fn families_at_beta(experiment: Experiment, measurements: Measurements) -> List<Family> {
+  if not measurements.has_beta() { return [] }
+  experiment.at_wavelength(experiment.beam.wavelength(:beta)).families()
 }
 
 fn compare(
@@ -159,15 +186,20 @@ pub fn Comparison.mean_miss(self) -> F64? {
 }
 
 // Some families' rings, at each wavelength that a reading can have.
-type RingSets { alpha1: Rings, alpha2: Rings, unsplit: Rings }
+type RingSets { alpha1: Rings, alpha2: Rings, unsplit: Rings, beta: Rings }
 
-fn RingSets.new(families: [Family], camera: Camera, beam: Beam) -> RingSets {
-  claim result.are_of(families, camera, beam)
+fn RingSets.new(families: [Family], at_beta: [Family], camera: Camera, beam: Beam) -> RingSets {
+  claim result.are_of(families, at_beta, camera, beam)
 
   RingSets {
     alpha1: Rings(families, camera, beam.wavelength(:alpha1)),
     alpha2: Rings(families, camera, beam.wavelength(:alpha2)),
     unsplit: Rings(families, camera, beam.wavelength(:unsplit)),
+    beta: if beam.beta is some(wavelength) {
+      Rings(at_beta, camera, wavelength)
+    } else {
+      Rings.empty()
+    },
   }
 }
 
@@ -176,5 +208,6 @@ fn RingSets.of(self, component: Component) -> read Rings {
     :alpha1 => @alpha1
     :alpha2 => @alpha2
     :unsplit => @unsplit
+    :beta => @beta
   }
 }

@@ -1,13 +1,14 @@
 import ./cell { Cell }
 import ./centring { Centring }
 import ./readings
-import ./samples { copper }
+import ./samples { unfiltered_copper }
 
 const small_camera = Camera { radius: 28.65 }
 
 fn compared(unit_cell: Cell, centring: Centring, measured: Str) -> Comparison {
-  experiment = Experiment(unit_cell, centring, copper)
-  measurements = Measurements { readings: readings.parse(measured, small_camera), tolerance: 0.1 }
+  experiment = Experiment(unit_cell, centring, unfiltered_copper)
+  parsed = readings.parse(measured, small_camera, unfiltered_copper)
+  measurements = Measurements { readings: parsed, tolerance: 0.1 }
   Comparison(experiment, small_camera, experiment.families(), measurements)
 }
 
@@ -39,6 +40,29 @@ test "each reading is compared at its own wavelength" {
     "unexplained, 0 near, -0.33 from 5 1 1, 3 3 3",
   ]
   expect rows.map(row => row.spacing.to_fixed(5)) == ["0.77936", "0.78130", "0.78001"]
+}
+
+test "only a reading that's marked b is compared at Kβ" {
+  expect aluminium(:all_faces, "34.75 b\n34.75\n19.25 b").rows.map(row => row.described()) == [
+    "indexed, 1 near, -0.01 from 3 1 1",
+    "forbidden, 0 near, -0.08 from 3 0 0, 2 2 1",
+    "unexplained, 0 near, -0.86 from 2 0 0",
+  ]
+}
+
+test "Kβ reaches families that are past the end of the list" {
+  // The list ends at 511 and 333. For Kβ, 520 is at 67.78 mm and 440 at 76.52.
+  expect aluminium(:all_faces, "76.5 b\n67.8 b\n85 b").rows.map(row => row.described()) == [
+    "indexed, 1 near, -0.02 from 4 4 0",
+    "forbidden, 0 near, 0.02 from 5 2 0, 4 3 2",
+    "unexplained, 0 near, 8.48 from 4 4 0",
+  ]
+  expect aluminium(:all_faces, "19.25\n76.5 b").letters() == "P A B C F"
+}
+
+test "so a cell with an empty list may index a Kβ reading" {
+  rows = compared(Cell([0.75, 0.75, 0.75], [90.0, 90.0, 90.0]), :primitive, "68.15 b\n68.15").rows
+  expect rows.map(row => row.described()) == ["indexed, 1 near, -0.00 from 1 0 0", "unexplained"]
 }
 
 test "a forbidden reading's families are P's, and an indexed one's are the centring's" {

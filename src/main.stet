@@ -133,7 +133,8 @@ fn run(options: Options) {
       and identical(experiment, asked)
       and identical(families, experiment.families())
       and last read_measurements returned some(measured)
-      and identical(comparison, Comparison(experiment, camera, families, measured))
+      and Comparison(experiment, camera, families, measured) returns made
+      and identical(comparison, made)
   }
 
   claim if succeeds { film.write_ppm returned _ }
@@ -171,8 +172,15 @@ fn run(options: Options) {
   }
 
   camera = Camera { radius: options.radius }
-  measurements = read_measurements(options, camera)
+  measurements = read_measurements(options, camera, experiment.beam)
   families = experiment.families()
+  compared = measurements.map(
+    measured => Comparison(experiment, camera, families, measured)
+  ) catch _ {
+    fail Failure.bad_input(
+      "that's over {pattern.max_triples.with_commas()} triples to search for the readings marked b: is --kb right, and in ångströms?"
+    )
+  }
 
   // The film comes first, so that it's saved even if the list's reader stops early, as `head` does.
   exposure = Exposure(camera, families)
@@ -180,8 +188,7 @@ fn run(options: Options) {
     fail Failure.write_failed("couldn't save the film: {e}")
   }
 
-  if measurements is some(measured) {
-    comparison = Comparison(experiment, camera, families, measured)
+  if compared is some(comparison) {
     io.with_stdout(add => report.write(experiment, camera, families, comparison, add)) catch e {
       fail Failure.write_failed("the comparison is incomplete: {e}")
     }
@@ -193,14 +200,16 @@ fn run(options: Options) {
 }
 
 // Returns none without --measured. It fails if the run's output would change the measured file.
-fn read_measurements(options: Options, camera: Camera) -> Measurements? {
+fn read_measurements(options: Options, camera: Camera, beam: Beam) -> Measurements? {
   claim if succeeds and result is some(measurements) {
     measurements.tolerance == (options.tolerance else 0.1)
   }
 
   path = (try options.measured).path()
   contents = io.read(path) catch e { fail Failure.bad_input("couldn't read --measured: {e}") }
-  parsed = readings.parse(contents, camera) catch e { fail Failure.bad_input("--measured: {e}") }
+  parsed = readings.parse(contents, camera, beam) catch e {
+    fail Failure.bad_input("--measured: {e}")
+  }
 
   // If there's no telling what --out is, it isn't safe to save there.
   is_out = io.is_same_file(options.out.path(), path) catch e {

@@ -310,7 +310,9 @@ test "the tolerance is 0.1 mm unless it's given" with scenarios {
 test "bad measurements are refused, with the reason, and --out is left alone" with scenarios {
   (changes, measured, reason) = each(
     ("", "# read across the hole, and not halved\n38.60\n99.20\n", "line 3: an arc has to be from"),
-    ("", "19.30\r\n\r\n22.38 b\r\n", "line 3: expected an arc"),
+    ("", "19.30\r\n\r\n22.38 c\r\n", "line 3: expected an arc"),
+    ("", "# no filter\n19.25\n17.30 b\n", "line 3: a reading that's marked b needs --kb"),
+    ("--kb 0.001", "17.30 b\n", "over 20,000,000 triples to search for the readings marked b"),
     ("", "# nothing yet\n", "there are no readings"),
     ("", "19.30\n".repeat(1001), "line 1001: that's over 1,000 readings"),
     ("--measured missing.txt", "19.30\n", "couldn't read --measured"),

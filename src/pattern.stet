@@ -72,6 +72,17 @@ pub fn Experiment.as_primitive(self) -> Experiment {
   Experiment { ..self, centring: :primitive, symmetry: Symmetry(@cell, :primitive) }
 }
 
+// The same crystal, in a beam of one wavelength.
+pub fn Experiment.at_wavelength(self, wavelength: Length) -> Experiment {
+  claim if succeeds {
+    identical(result.cell, @cell)
+      and result.centring == @centring
+      and result.beam.alpha1 == wavelength
+  }
+
+  Experiment(@cell, @centring, Beam { alpha1: wavelength, alpha2: wavelength })
+}
+
 // The planes hkl cut the edge a into h parts, so d <= a / |h|, and a ring needs d >= λ / 2. The
 // extra 1 covers rounding.
 fn index_limit(edge: F64, beam: Beam) -> F64 { (2.0 * edge / beam.alpha1).floor() + 1.0 }

@@ -1,5 +1,5 @@
 // The file of rings that were measured on a real film.
-import ./bragg { Component }
+import ./bragg { Beam, Component }
 import ./camera { Arc, Camera }
 
 const max_readings = 1000
@@ -12,6 +12,7 @@ pub type BadReadings =
   | empty
   | too_many(Int)
   | malformed(Int)
+  | needs_beta(Int)
   | out_of_range(line: Int, largest_arc: F64)
 
 pub BadReadings is Shown {
@@ -19,14 +20,15 @@ pub BadReadings is Shown {
     match self {
       :empty => "there are no readings"
       :too_many(line) => "line {line}: that's over {max_readings.with_commas()} readings"
-      :malformed(line) => "line {line}: expected an arc in mm, and then a1, a2 or nothing"
+      :malformed(line) => "line {line}: expected an arc in mm, and then a1, a2, b or nothing"
+      :needs_beta(line) => "line {line}: a reading that's marked b needs --kb"
       :out_of_range(line, largest_arc) => "line {line}: an arc has to be from {smallest_arc} mm to π × radius, which is about {largest_arc.to_fixed(3)} mm"
     }
   }
 }
 
 // The readings, in the file's order.
-pub fn parse(contents: [u8], camera: Camera) -> List<Reading> {
+pub fn parse(contents: [u8], camera: Camera, beam: Beam) -> List<Reading> {
   var readings = List<Reading>()
 
   // A comment may be in any encoding.
@@ -37,6 +39,7 @@ pub fn parse(contents: [u8], camera: Camera) -> List<Reading> {
 
     line_number = index + 1
     (arc, component) = parse_words(words) else fail BadReadings.malformed(line_number)
+    if not beam.has(component) { fail BadReadings.needs_beta(line_number) }
     if not (smallest_arc <= arc <= camera.largest_arc()) {
       fail BadReadings.out_of_range(line_number, camera.largest_arc())
     }
@@ -54,6 +57,7 @@ fn parse_words(words: [Str]) -> (F64, Component)? {
     [arc] => (try arc.to_float(), :unsplit)
     [arc, "a1"] => (try arc.to_float(), :alpha1)
     [arc, "a2"] => (try arc.to_float(), :alpha2)
+    [arc, "b"] => (try arc.to_float(), :beta)
     else => none
   }
 }

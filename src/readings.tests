@@ -1,7 +1,9 @@
+import ./samples { copper, unfiltered_copper }
+
 const small_camera = Camera { radius: 28.65 }
 
 fn parsed(contents: [u8]) -> Text {
-  readings = parse(contents, small_camera)
+  readings = parse(contents, small_camera, unfiltered_copper)
   readings.map(reading => "{reading.arc} {reading.component.label}").join(", ")
 }
 
@@ -24,6 +26,15 @@ test "a malformed reading is refused, with its line" {
   expect parsed("# wire\n\n22.38\n{line}\nworse\n") fails BadReadings.malformed(4)
 }
 
+test "a reading may be marked b, in lower case and with no other mark" {
+  expect parsed("17.30 b\n19.25\n20.10\tb# faint") == "17.3 b, 19.25 mean, 20.1 b"
+  expect parsed(each("17.3 B", "17.3b", "17.3 b1", "17.3 a1 b", "b")) fails BadReadings.malformed(1)
+}
+
+test "that needs a beam with Kβ" {
+  expect parse("19.25 # b\n\n17.30 b", small_camera, copper) fails BadReadings.needs_beta(3)
+}
+
 test "an arc is from 0.01 to π × radius" {
   largest = 90.00662952534756
   expect parsed("0.01\n{largest}") == "0.01 mean, {largest} mean"
@@ -34,11 +45,11 @@ test "an arc is from 0.01 to π × radius" {
 
 test "there are 1 to 1,000 readings" {
   expect parsed(each("", "\n", "# 19.3\n")) fails BadReadings.empty
-  expect parse("19.3\n\n".repeat(1000), small_camera).size == 1000
+  expect parse("19.3\n\n".repeat(1000), small_camera, unfiltered_copper).size == 1000
   expect parsed("19.3\n\n".repeat(1001)) fails BadReadings.too_many(2001)
 }
 
 test "any bytes are either read or refused" (contents: List<u8>) {
-  readings = parse(contents, small_camera) catch _ { return }
+  readings = parse(contents, small_camera, unfiltered_copper) catch _ { return }
   expect readings.all(reading => 0.01 <= reading.arc <= 90.01)
 }

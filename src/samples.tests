@@ -3,6 +3,7 @@ import ./bragg { Beam }
 import ./cell { Angle, Cell, Length }
 
 pub const copper = Beam { alpha1: 1.540562, alpha2: 1.54439 }
+pub const unfiltered_copper = Beam { ..copper, beta: 1.392218 }
 
 pub table Shape | lengths: [Length; 3] | angles: [Angle; 3] {
   cubic         | [4.1, 4.1, 4.1]      | [90.0, 90.0, 90.0]

@@ -24,7 +24,7 @@ pub fn Unseen.new(
     if hole_radius <= camera.arc(family.doublet.alpha1) <= largest { unseen.push(family) }
   }
 
-  for component in Component.all {
+  for component in Component.all.filter(component => beam.has(component)) {
     arcs = readings
       .filter(reading => reading.component == component)
       .map(reading => reading.arc)

@@ -1,13 +1,14 @@
 import ./cell { Cell, Length }
 import ./pattern { Experiment }
 import ./readings
-import ./samples { copper }
+import ./samples { copper, unfiltered_copper }
 
 const small_camera = Camera { radius: 28.65 }
 
 fn unseen_in(lengths: [Length; 3], measured: Str) -> Text {
   families = Experiment(Cell(lengths, [90.0, 90.0, 90.0]), :primitive, copper).families()
-  unseen = Unseen(families, small_camera, copper, readings.parse(measured, small_camera), 0.1)
+  parsed = readings.parse(measured, small_camera, unfiltered_copper)
+  unseen = Unseen(families, small_camera, unfiltered_copper, parsed, 0.1)
   "{unseen.count}: {unseen.first_names.map(name => "{name}").join(", ")}"
 }
 
@@ -26,6 +27,12 @@ test "a reading sees a family only at its own wavelength, but Kα1's arc decides
   // The only family is at 74.34 mm for Kα1, 74.51 unsplit and 74.86 for Kα2.
   expect unseen_in([0.8, 0.8, 0.8], each("74.4 a1", "74.55", "74.9 a2", "74.3 a2")) == "0: "
   expect unseen_in([0.8, 0.8, 0.8], each("74.4 a2", "74.9", "74.55 a1")) == "1: 1 0 0"
+}
+
+test "a Kβ reading sees a family too, and may be the largest" {
+  // The first rings are at 11.10, 15.80 and 19.49 mm for Kα1, and 10.02, 14.25 and 17.54 for Kβ.
+  expect unseen_in([4.0, 4.0, 4.0], "10.0 b\n17.55 b") == "1: 1 1 0"
+  expect unseen_in([4.0, 4.0, 4.0], "10.0\n15.85 b") == "2: 1 0 0, 1 1 0"
 }
 
 test "ten are named, and a shared ring is put in order before the cut" {

@@ -12,6 +12,11 @@ spec fn Row.probe(self, camera: Camera, beam: Beam) -> Probe {
   Probe { arc: @reading.arc, wavelength: beam.wavelength(@reading.component), camera }
 }
 
+// The families that a reading is compared with.
+spec fn candidates(component: Component, listed: [Family], at_beta: [Family]) -> [Family] {
+  if component is :beta { at_beta } else { listed }
+}
+
 spec fn Row.is_right_about(
   self,
   allowed: [Family],
@@ -89,9 +94,18 @@ spec fn Row.follows(self, allowed: Rings, primitive: Rings, tolerance: Tolerance
     }
 }
 
-spec fn RingSets.are_of(self, families: [Family], camera: Camera, beam: Beam) -> Bool {
+spec fn RingSets.are_of(
+  self,
+  families: [Family],
+  at_beta: [Family],
+  camera: Camera,
+  beam: Beam,
+) -> Bool {
   every component: Component {
-    @of(component).are_of(families, camera, beam.wavelength(component))
+    if beam.has(component) {
+      @of(component)
+        .are_of(candidates(component, families, at_beta), camera, beam.wavelength(component))
+    }
   }
 }
 
@@ -100,30 +114,44 @@ proof fn rows_are_right(
   allowed: RingSets,
   primitive: RingSets,
   families: [Family],
+  at_beta: [Family],
   primitive_families: [Family],
+  primitive_at_beta: [Family],
   camera: Camera,
   beam: Beam,
   tolerance: Tolerance,
 ) {
-  require allowed.are_of(families, camera, beam), primitive.are_of(primitive_families, camera, beam)
+  require allowed.are_of(families, at_beta, camera, beam)
+  require primitive.are_of(primitive_families, primitive_at_beta, camera, beam)
+  require every row in rows { beam.has(row.reading.component) }
   require every row in rows {
     row.follows(allowed.of(row.reading.component), primitive.of(row.reading.component), tolerance)
   }
 
   claim every row in rows {
-    row.is_right_about(families, camera, beam, tolerance)
-      and row.is_right_about_p(primitive_families, camera, beam, tolerance)
+    row.is_right_about(
+      candidates(row.reading.component, families, at_beta),
+      camera,
+      beam,
+      tolerance,
+    )
+      and row.is_right_about_p(
+        candidates(row.reading.component, primitive_families, primitive_at_beta),
+        camera,
+        beam,
+        tolerance,
+      )
   } by {
     rings_stand_for_families(
       allowed.of(row.reading.component),
-      families,
+      candidates(row.reading.component, families, at_beta),
       row.probe(camera, beam),
       row.nearest,
       tolerance,
     )
     rings_stand_for_families(
       primitive.of(row.reading.component),
-      primitive_families,
+      candidates(row.reading.component, primitive_families, primitive_at_beta),
       row.probe(camera, beam),
       row.nearest,
       tolerance,
