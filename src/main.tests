@@ -511,6 +511,146 @@ test "--kb ends the heading's Beam line, and changes nothing else unless it's us
   })
 }
 
+test "aluminium's Kβ lines are indexed, and F fits" with scenarios {
+  changes = "{aluminium} --kb 1.392218"
+  measured =
+    "# aluminium, no filter\n17.30 b\n19.25\n20.10\tb  # faint\n22.38\n32.60\n34.75 b\n39.15\n"
+  expected = """
+    Cell    a = 4.0495, b = 4.0495, c = 4.0495 Å; α = 90°, β = 90°, γ = 90°; centring F
+    Beam    Kα1 = 1.540562 Å, Kα2 = 1.54439 Å, Kβ = 1.392218 Å
+    Camera  radius 28.65 mm
+    Found   168 reflections in 11 families
+
+         arc/mm        beam         d/Å     verdict     miss/mm        near family
+          17.30           b     2.34101     indexed       -0.02           1 \{1 1 1}
+          19.25        mean     2.33848     indexed       +0.00           1 \{1 1 1}
+          20.10           b     2.02572     indexed       -0.01           1 \{2 0 0}
+          22.38        mean     2.02489     indexed       +0.00           1 \{2 0 0}
+          32.60        mean     1.43098     indexed       +0.02           1 \{2 2 0}
+          34.75           b     1.22133     indexed       -0.01           1 \{3 1 1}
+          39.15        mean     1.22113     indexed       -0.01           1 \{3 1 1}
+
+    Lines   7 indexed, 0 forbidden, 0 unexplained; mean miss 0.011 mm
+    Fits    P A B C F
+    Unseen  none
+
+    """
+  with_tool(() => {
+    expect run_measured(changes, measured) == CommandResult { stdout: expected }
+  })
+}
+
+test "a mark decides the wavelength, rightly or wrongly" with scenarios {
+  changes = "--ka1 1.788965 --ka2 1.79285 --kb 1.62079 --radius 57.3"
+  measured = "47.10 b\r\n32.80 b\r\n52.40\r\n52.40 b\r\n47.10\r\n77.25 a1\r\n"
+  expected = """
+    Cell    a = 2.8665, b = 2.8665, c = 2.8665 Å; α = 90°, β = 90°, γ = 90°; centring I
+    Beam    Kα1 = 1.788965 Å, Kα2 = 1.79285 Å, Kβ = 1.62079 Å
+    Camera  radius 57.3 mm
+    Found   78 reflections in 5 families
+
+         arc/mm        beam         d/Å     verdict     miss/mm        near family
+          47.10           b     2.02841     indexed       -0.04           1 \{1 1 0}
+          32.80           b     2.87047   forbidden       -0.05           0 \{1 0 0}
+          52.40        mean     2.02759     indexed       -0.02           1 \{1 1 0}
+          52.40           b     1.83565 unexplained       +5.26           0 \{1 1 0}
+          47.10        mean     2.24051 unexplained       -5.32           0 \{1 1 0}
+          77.25          a1     1.43305     indexed       +0.01           1 \{2 0 0}
+
+    Lines   3 indexed, 1 forbidden, 2 unexplained; mean miss 0.023 mm
+    Fits    none
+    Unseen  none
+
+    """
+  with_tool(() => {
+    expect run_measured(changes, measured) == CommandResult { stdout: expected }
+  })
+}
+
+test "Kβ lines count in Fits for a hexagonal cell" with scenarios {
+  changes = "--lengths 3.4646 3.4646 6.677 --angles 90 90 120 --centring P {chromium} --kb 2.08487 --tolerance 0.15"
+  measured = "22.35 b\n24.75\n27.85 b\n30.92\n"
+  expected = """
+    Cell    a = 3.4646, b = 3.4646, c = 6.677 Å; α = 90°, β = 90°, γ = 120°; centring P
+    Beam    Kα1 = 2.2897 Å, Kα2 = 2.293606 Å, Kβ = 2.08487 Å
+    Camera  radius 28.65 mm
+    Found   172 reflections in 20 families
+
+         arc/mm        beam         d/Å     verdict     miss/mm        near family
+          22.35           b     2.74154     indexed       -0.04           1 \{1 0 1}
+          24.75        mean     2.73630     indexed       +0.00           1 \{1 0 1}
+          27.85           b     2.23159     indexed       +0.00           2 \{1 0 2}
+          30.92        mean     2.22944     indexed       +0.03           2 \{1 0 2}
+
+    Lines   4 indexed, 0 forbidden, 0 unexplained; mean miss 0.020 mm
+    Fits    P A B C I R
+    Unseen  3: \{0 0 1} \{0 0 2} \{1 0 0}
+
+    """
+  with_tool(() => {
+    expect run_measured(changes, measured) == CommandResult { stdout: expected }
+  })
+}
+
+test "--kb may be given with no reading marked" with scenarios {
+  changes = "{aluminium} --kb 1.392218"
+  measured = "19.30\n22.38\n"
+  expected = """
+    Cell    a = 4.0495, b = 4.0495, c = 4.0495 Å; α = 90°, β = 90°, γ = 90°; centring F
+    Beam    Kα1 = 1.540562 Å, Kα2 = 1.54439 Å, Kβ = 1.392218 Å
+    Camera  radius 28.65 mm
+    Found   168 reflections in 11 families
+
+         arc/mm        beam         d/Å     verdict     miss/mm        near family
+          19.30        mean     2.33265     indexed       +0.05           1 \{1 1 1}
+          22.38        mean     2.02489     indexed       +0.00           1 \{2 0 0}
+
+    Lines   2 indexed, 0 forbidden, 0 unexplained; mean miss 0.024 mm
+    Fits    P A B C F
+    Unseen  none
+
+    """
+  with_tool(() => {
+    expect run_measured(changes, measured) == CommandResult { stdout: expected }
+  })
+}
+
+test "a family that's seen only by its Kβ line isn't unseen" with scenarios {
+  changes = "{aluminium} --kb 1.392218"
+  measured = "19.25\n20.10 b\n34.75 b\n"
+  expected = """
+    Cell    a = 4.0495, b = 4.0495, c = 4.0495 Å; α = 90°, β = 90°, γ = 90°; centring F
+    Beam    Kα1 = 1.540562 Å, Kα2 = 1.54439 Å, Kβ = 1.392218 Å
+    Camera  radius 28.65 mm
+    Found   168 reflections in 11 families
+
+         arc/mm        beam         d/Å     verdict     miss/mm        near family
+          19.25        mean     2.33848     indexed       +0.00           1 \{1 1 1}
+          20.10           b     2.02572     indexed       -0.01           1 \{2 0 0}
+          34.75           b     1.22133     indexed       -0.01           1 \{3 1 1}
+
+    Lines   3 indexed, 0 forbidden, 0 unexplained; mean miss 0.009 mm
+    Fits    P A B C F
+    Unseen  1: \{2 2 0}
+
+    """
+  with_tool(() => {
+    expect run_measured(changes, measured) == CommandResult { stdout: expected }
+  })
+}
+
+test "a b reading changes neither the film nor another reading's row" with scenarios {
+  // The b readings are past the end of the list, where Kβ has rings that Kα lacks.
+  others = "19.30\n17.30\n34.75\n81.25 a1\n76.5 a2\n90\n"
+  changes = "{aluminium} --centring {each("P", "I", "F")}"
+  with_tool(() => {
+    without = run_measured(changes, others).stdout.lines()[6..12].join("\n")
+    result = run_measured("{changes} --kb 1.392218 --out other.ppm", "{others}67.8 b\n76.5 b\n")
+    expect result.stdout.lines()[6..12].join("\n") == without
+    expect read_file_bytes("other.ppm") == read_file_bytes("film.ppm")
+  })
+}
+
 // Compares films of random readings, at a fine tolerance and a coarse one.
 fn expect_as_in_model(setup: Setup, seed: Int) {
   options = options_for(setup)
