@@ -50,6 +50,8 @@ test "there are 1 to 1,000 readings" {
 }
 
 test "any bytes are either read or refused" (contents: List<u8>) {
-  readings = parse(contents, small_camera, unfiltered_copper) catch _ { return }
+  // Random bytes are seldom a reading, so they're also tried as the comment after one.
+  start = each("", "17.3 b #")
+  readings = parse(concat([start, contents]), small_camera, unfiltered_copper) catch _ { return }
   expect readings.all(reading => 0.01 <= reading.arc <= 90.01)
 }
