@@ -5,22 +5,26 @@ import random
 import ./miller { Hkl }
 import ./textbook { Setup, two_theta }
 
-// `mark` is a1, a2 or empty.
+// `mark` is a1, a2, b or empty.
 pub data Measured { arc: F64, mark: Text }
+
+// The families in the list for a cell's own centring, and for P.
+pub data Names { allowed: List<Hkl>, as_p: List<Hkl> }
 
 pub data Model {
   setup: Setup,
   listed: List<Hkl>,
-  listed_as_p: List<Hkl>,
+  reached: Names,  // by the shortest wavelength
   readings: List<Measured>,
   tolerance: F64,
 }
 
 // Most are around the rings that the cell would have as P, and the rest are anywhere.
 pub fn draw_readings(setup: Setup, names: [Hkl], tolerance: F64, seed: Int) -> List<Measured> {
+  marks: List<Text> = if setup.kb is none { ["a1", "a2", ""] } else { ["a1", "a2", "", "b", "b"] }
   var rng = random.new(seed), readings = List<Measured>()
   for _ in 0..1 + rng.below(6) {
-    mark = ["a1", "a2", ""][rng.below(3)]
+    mark = marks[rng.below(marks.size)]
     anywhere = pi * setup.radius * rng.float()
     ring = ring_at(setup, names[rng.below(names.size)], mark) else anywhere
     arc = if rng.below(8) == 0 { anywhere } else { ring + 2.4 * tolerance * (rng.float() - 0.5) }
@@ -34,6 +38,7 @@ fn wavelength(setup: Setup, mark: Str) -> F64 {
   match mark {
     "a1" => setup.ka1
     "a2" => setup.ka2
+    "b" => setup.kb else panic("b needs Kβ")
     else => (2.0 * setup.ka1 + setup.ka2) / 3.0
   }
 }
@@ -51,7 +56,7 @@ fn Model.is_near(self, reading: Measured, triple: Hkl) -> Bool {
 }
 
 fn Model.indexes(self, centring: Str, readings: [Measured]) -> Bool {
-  triples = Setup { ..@setup, centring }.reflections()
+  triples = Setup { ..@setup.at_shortest(), centring }.reflections()
   readings.all(reading => triples.any(triple => @is_near(reading, triple)))
 }
 
@@ -84,7 +89,7 @@ fn Model.in_order(self, names: [Hkl]) -> List<Text> {
 
 fn Model.row(self, reading: Measured) -> Text {
   verdict = @verdict(reading)
-  names = if verdict == "forbidden" { @listed_as_p } else { @listed }
+  names = if verdict == "forbidden" { @reached.as_p } else { @reached.allowed }
   var miss = "-", families = "-"
   if @nearest(reading, names) is some(nearest) and @miss(reading, nearest) is some(mm) {
     miss = "+{mm.to_fixed(2)}".replace("+-", "-").replace("-0.00", "+0.00")
@@ -93,7 +98,7 @@ fn Model.row(self, reading: Measured) -> Text {
 
   spacing = wavelength(@setup, reading.mark) / 2.0 / (reading.arc / @setup.radius / 2.0).sin()
   beam = if reading.mark.is_empty() { "mean" } else { reading.mark }
-  near = @listed.count(name => @is_near(reading, name))
+  near = @reached.allowed.count(name => @is_near(reading, name))
   "{reading.arc.to_fixed(2)} {beam} {spacing.to_fixed(5)} {verdict} {miss} {near} {families}"
 }
 
@@ -104,7 +109,8 @@ fn Model.tally(self) -> Text {
   })
 
   indexed = @readings.filter(reading => @verdict(reading) == "indexed")
-  misses = indexed.filter_map(reading => @miss(reading, try @nearest(reading, @listed))?.abs())
+  misses =
+    indexed.filter_map(reading => @miss(reading, try @nearest(reading, @reached.allowed))?.abs())
   if misses.is_empty() { return counts.join(", ") }
   "{counts.join(", ")}; mean miss {(misses.sum() / F64(misses.size)).to_fixed(3)} mm"
 }

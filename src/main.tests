@@ -1,8 +1,9 @@
 // These tests run the real main on a simulated machine.
 import server/scenarios { CommandResult, read_file_bytes, run_command, set_disk_fault, write_file }
-import ./comparison_check { Model, draw_readings }
+import ./comparison_check { Model, Names, draw_readings }
 import ./film_check { expect_film }
 import ./list_check { expect_list, read_names }
+import ./miller { Hkl }
 import ./samples { Shape }
 import ./textbook { Setup }
 
@@ -651,22 +652,39 @@ test "a b reading changes neither the film nor another reading's row" with scena
   })
 }
 
+fn listed_names(setup: Setup) -> List<Hkl> { read_names(run_iron(options_for(setup)).stdout) }
+
 // Compares films of random readings, at a fine tolerance and a coarse one.
 fn expect_as_in_model(setup: Setup, seed: Int) {
-  options = options_for(setup)
-  listed = read_names(run_iron(options).stdout)
-  listed_as_p = read_names(run_iron("{options} --centring P").stdout)
+  options = options_for(setup) + (setup.kb.map(kb => " --kb {kb}") else "")
+  listed = listed_names(setup)
+  reached = Names {
+    allowed: listed_names(setup.at_shortest()),
+    as_p: listed_names(Setup { ..setup.at_shortest(), centring: "P" }),
+  }
+
   for film, tolerance in [0.002, 0.02, 0.02, 0.3] {
-    readings = draw_readings(setup, listed_as_p, tolerance, 4 * seed + film)
+    readings = draw_readings(setup, reached.as_p, tolerance, 4 * seed + film)
     measured = readings.map(reading => "{reading.arc} {reading.mark}").join("\n")
     printed = run_measured("{options} --tolerance {tolerance}", measured).stdout
     expect printed.lines()[6..].map(line => line.words().list().join(" "))
-      == Model { setup, listed, listed_as_p, readings, tolerance }.lines()
+      == Model { setup, listed, reached, readings, tolerance }.lines()
   }
 }
 
 test "each shape and centring is compared as the slow model does it" with scenarios {
   set_time_limit(120s)
+  compare_each_with_model(kb: none)
+}
+
+test "so are films with Kβ lines" with scenarios {
+  set_time_limit(120s)
+
+  // About half of the families that this reaches aren't listed.
+  compare_each_with_model(kb: 1.8123)
+}
+
+fn compare_each_with_model(kb: F64?) {
   (shape, centring) = (each(Shape.all), each(Centring.all))
   if centring is :rhombohedral and shape is not :hexagonal { return }
   [a, b, c] = shape.lengths
@@ -679,6 +697,7 @@ test "each shape and centring is compared as the slow model does it" with scenar
     centring: centring.letter,
     ka1: 2.2897,
     ka2: 2.4,
+    kb,
     radius: 2.5,
   }
 

@@ -42,10 +42,17 @@ pub data Setup {
   centring: Text = "P",
   ka1: F64 = 1.540562,
   ka2: F64 = 1.54439,
+  kb: F64? = none,
   radius: F64,
 }
 
 pub fn Setup.spacing(self, triple: Hkl) -> F64 { spacing(@lengths, @angles, triple) }
+
+// A setup whose list has every reflection with a ring at any of the wavelengths.
+pub fn Setup.at_shortest(self) -> Setup {
+  kb = @kb else return self
+  Setup { ..self, ka1: kb, ka2: kb, kb: none }
+}
 
 // Every allowed triple with a Kα1 ring. This looks half as far again as a ring's indices can go.
 pub fn Setup.reflections(self) -> List<Hkl> {
