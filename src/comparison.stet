@@ -38,7 +38,7 @@ pub fn Comparison.new(
   require measurements.readings.all(reading => experiment.beam.has(reading.component))
 
   // Kβ is no reason to fail unless a reading is marked with it.
-  claim if not measurements.has_beta() { succeeds }
+  claim succeeds or any reading in measurements.readings { reading.component is :beta }
 
   // There's a row for each reading, in order.
   claim if succeeds { result.rows.size == measurements.readings.size }
@@ -103,6 +103,13 @@ fn Measurements.has_beta(self) -> Bool { @readings.any(reading => reading.compon
 // Kβ is shorter than Kα1, so it reaches families that aren't listed. They're only looked for if a
 // reading needs them.
 fn families_at_beta(experiment: Experiment, measurements: Measurements) -> List<Family> {
+  // They're all the families that the same cell and centring would list if Kβ were the only line.
+  claim if succeeds and any reading in measurements.readings { reading.component is :beta } {
+    experiment.beam.beta is some(wavelength)
+      and experiment.at_wavelength(wavelength) returns at_beta
+      and identical(result, at_beta.families())
+  }
+
   if not measurements.has_beta() { return [] }
   experiment.at_wavelength(experiment.beam.wavelength(:beta)).families()
 }
