@@ -29,7 +29,7 @@
 - Any other R is bad input: the command exits with 2, prints no list, and neither creates nor changes `--out`. Its one message gives the axes that R needs, and says that a cell on rhombohedral axes is given as P. If the input is bad in another way too, either reason may be given.
 - Angles that enclose no volume are refused, and so are those that enclose less than about 0.00003 abc.
 - Lengths and wavelengths are from 0.001 to 1,000,000 Å, and the radius is from 1 to 10,000 mm, so that the arithmetic stays finite and the picture can be made.
-- A cell with over 20 million triples to search, about (4a/λ)(4b/λ)(4c/λ), is refused, since the list is held in memory. That's a cube of 103 Å in copper radiation, and takes up to 1.2 GB, or 1.6 GB with `--measured`. λ is Kα1, or Kβ if a reading is marked `b`.
+- A cell with over 20 million triples to search, about (4a/λ)(4b/λ)(4c/λ), is refused, since the list is held in memory. That's a cube of 103 Å in copper radiation, and takes up to 1.2 GB, or 1.6 GB with `--measured`. If a reading is marked `b`, λ is Kβ, and it takes up to 2.7 GB.
 - The film is in the Straumanis mounting, with holes 5 mm across at a quarter and three quarters of its length. A ring that falls inside a hole is listed but can't be seen.
 - A ring's intensity is its multiplicity, and half of that for Kα2.
 - Darkness is relative to the strongest ring, with no least darkness.

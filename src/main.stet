@@ -178,7 +178,7 @@ fn run(options: Options) {
     measured => Comparison(experiment, camera, families, measured)
   ) catch _ {
     fail Failure.bad_input(
-      "that's over {pattern.max_triples.with_commas()} triples to search for the readings marked b: is --kb right, and in ångströms?"
+      "that's over {pattern.max_triples.with_commas()} triples to search at Kβ: check --kb, or leave out the readings marked b"
     )
   }
 

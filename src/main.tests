@@ -313,7 +313,7 @@ test "bad measurements are refused, with the reason, and --out is left alone" wi
     ("", "# read across the hole, and not halved\n38.60\n99.20\n", "line 3: an arc has to be from"),
     ("", "19.30\r\n\r\n22.38 c\r\n", "line 3: expected an arc"),
     ("", "# no filter\n19.25\n17.30 b\n", "line 3: a reading that's marked b needs --kb"),
-    ("--kb 0.001", "17.30 b\n", "over 20,000,000 triples to search for the readings marked b"),
+    ("--kb 0.001", "17.30 b\n", "over 20,000,000 triples to search at Kβ"),
     ("", "# nothing yet\n", "there are no readings"),
     ("", "19.30\n".repeat(1001), "line 1001: that's over 1,000 readings"),
     ("--measured missing.txt", "19.30\n", "couldn't read --measured"),
