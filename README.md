@@ -31,7 +31,7 @@ Darkness is relative to the strongest ring. In a cell of about 40 Å or more, th
 It exits with 2 for bad input, and with 1 if the film or the list can't be written. If the list's reader stops early, as `head` does, it ends quietly with 141.
 
 ## Comparing with your film
-Put your readings in a file, one to a line, in any order. Each is an arc in millimetres, as the list measures it, so halve a distance that you took across the hole. Add `a1` or `a2` for half of a split doublet. An unmarked reading is an unsplit doublet, whose wavelength is (2 Kα1 + Kα2) / 3. There may be up to 1,000, and `#` starts a comment.
+Put your readings in a file, one to a line, in any order. Each is an arc in millimetres, as the list measures it, so halve a distance that you took across the hole. Add `a1` or `a2` for half of a split doublet, or `b` for a Kβ line. An unmarked reading is an unsplit doublet, whose wavelength is (2 Kα1 + Kα2) / 3. There may be up to 1,000, and `#` starts a comment.
 
     # aluminium wire
     19.30
@@ -69,6 +69,18 @@ A ring is near a reading if they're at most 0.1 mm apart, at the reading's wavel
 
 It exits with 0 whatever the verdicts. A bad reading is bad input, and the message gives its line. The command refuses to send the film or the comparison to the measured file.
 
+### Kβ lines
+Without a filter, strong rings have a faint Kβ companion at a smaller arc, which would count against a good cell. Mark each with `b`, and give the tube's Kβ wavelength as `--kb`, such as `--kb 1.392218` for copper. It has to be shorter than Kα1, and needs `--measured`. For aluminium as F, the readings `17.30 b`, `19.25` and `76.50 b` give:
+
+         arc/mm        beam         d/Å     verdict     miss/mm        near family
+          17.30           b     2.34101     indexed       -0.02           1 {1 1 1}
+          19.25        mean     2.33848     indexed       +0.00           1 {1 1 1}
+          76.50           b     0.71591     indexed       -0.02           1 {4 4 0}
+
+An unmarked reading is never tried as Kβ, and no Kβ rings are drawn on the film.
+
+Kβ reaches some reflections that Kα1 can't, so a `b` reading may name a family that isn't in the list, as {4 4 0} isn't. `Found` and `Unseen` count only the listed ones. The longer search lowers the largest cell that's accepted with a `b` reading, from a cube of 103 Å to one of 93 Å in copper radiation.
+
 ## What's proved
 These hold for every cell, beam and camera that the command accepts, with the computer's rounding taken into account. They're about runs that finish: that none crashes is only tested.
 
@@ -82,7 +94,7 @@ These hold for every cell, beam and camera that the command accepts, with the co
 - A ring is drawn only when its sin θ is at most one, with that same allowance. A point's colour differs from a blank film's only if its arc is within 0.5 mm of such a ring, of a listed family.
 - Before the lines are given their width, each ring is at its arc to the nearest 0.01 mm, with an intensity in proportion to its multiplicity, and half as much for Kα2.
 - Once the options are read, each is used as its name says. A run that succeeds has passed all of that cell's families, and that radius, to the film and to the list, or with `--measured` to the comparison, and has saved to `--out`.
-- The comparison has a row for each reading that was read, in order. It's indexed exactly when a listed family has a ring within the tolerance at its wavelength, and otherwise forbidden exactly when a family of P's has one.
+- The comparison has a row for each reading that was read, in order. It's indexed exactly when a listed family has a ring within the tolerance at its wavelength, and otherwise forbidden exactly when a family of P's has one. For a `b` reading, and no other, those are the families that would be listed if Kα1 were as short as Kβ.
 - A row's miss is from the ring of a family that it names, and no allowed ring is nearer. Nor is any of P's, if it's forbidden. Each other family that it names has that spacing, to one part in 10¹². It has no miss only if there's no allowed ring at its wavelength, and it isn't forbidden.
 - Apart from error messages, nothing is written but `--out` and the standard output. With `--measured`, neither is written until it's been found not to be the measured file. Telling whether two names are one file is only tested.
 
@@ -91,12 +103,13 @@ The slack is 10⁻¹¹ / V², where V is the volume that the cell would have wit
 Apart from the check on R's axes, the proofs start from the cosines of the cell's angles, and end at the families, the colour of a point and the comparison's rows, before they're printed. The claims are beside the code in src/, and the longer arguments are in src/proofs/.
 
 ## What's checked as it runs
-- That each option and each reading is in its range, and that each cosine is from -1 to 1.
+- That each option and each reading is in its range, that Kβ is shorter than Kα1, that a `b` reading has `--kb`, and that each cosine is from -1 to 1.
 
 ## What's only tested
 - The values of cosines and arcsines, against published spacings and angles.
 - That a family has all the triples that symmetry makes equivalent, however the axes are named and pointed, and which of them names it.
 - Reading the options, and the printed list. Its heading, columns, triples and order are compared with the textbook's formulas, for every shape of cell and every centring.
 - The picture: which arc passes through each pixel, that every ring with over 2% of the strongest's exposure shows, that stronger rings are darker, that doublets split at high angle, and the holes. Eight rows of pixels are compared with the textbook's rings, for every shape of cell and for radii from 1 to 90 mm.
-- Reading the measured file, and the printed comparison. That includes a reading's spacing, the count of near families, which of two equally near rings is taken, that every family on a shared ring is named, their order, and the `Lines`, `Fits` and `Unseen` lines. Random readings are compared with a slow model, for every shape of cell and every centring.
+- Reading the measured file, and the printed comparison. That includes a reading's spacing, the count of near families, which of two equally near rings is taken, that every family on a shared ring is named, their order, and the `Lines`, `Fits` and `Unseen` lines. Random readings, with Kβ lines and without, are compared with a slow model, for every shape of cell and every centring.
+- That `--kb` leaves the film, and the row of each reading that isn't marked `b`, the same byte for byte.
 - The exit codes and messages, the limit on the search's size, telling whether `--out` is the list's file or the measured one, and what's kept when the film or the list can't be written.
