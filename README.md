@@ -82,25 +82,39 @@ An unmarked reading is never tried as Kβ, and no Kβ rings are drawn on the fil
 Kβ reaches some reflections that Kα1 can't, so a `b` reading may name a family that isn't in the list, as {4 4 0} isn't. `Found` and `Unseen` count only the listed ones. The longer search lowers the largest cell that's accepted with a `b` reading, from a cube of 103 Å to one of 93 Å in copper radiation.
 
 ## What's proved
-These hold for every cell, beam and camera that the command accepts, with the computer's rounding taken into account. They're about runs that finish: that none crashes is only tested.
+These hold for every cell, beam and camera that the command accepts, with the computer's rounding taken into account.
 
+The proofs cover the calculation, from the cosines of the cell's angles to the families, the colour of a point on the film, and the comparison's rows. Reading your input, printing the answers and laying out the picture are only tested. So is that a run doesn't crash, and that good input isn't refused.
+
+The list:
 - Each centring allows exactly the reflections for which its lattice points scatter in phase.
-- R gets no film and no list unless a equals b and the angles are 90°, 90° and 120°, each to within 5.1 × 10⁻¹³ degrees. This check refuses no R that's within 4.9 × 10⁻¹³, and no other centring.
-- The families hold every allowed triple whose sin θ for Kα1 is at most one, however large its indices, and no other, leaving out 0 0 0. A sine within the slack of one may go either way.
-- A family's spacing is that of every triple in it, by the textbook's triclinic equation, to within the slack.
-- A family's multiplicity is the number of distinct triples in it. No family is empty, and no triple is in two.
-- A family has a Kα2 angle exactly when that sin θ is at most one, with one part in 10¹² allowed for rounding. Both angles are the arcsines that Bragg's law gives.
-- A family's Kα2 angle is never below its Kα1 angle. The code holds it there if rounding would swap them.
-- A ring is drawn only when its sin θ is at most one, with that same allowance. A point's colour differs from a blank film's only if its arc is within 0.5 mm of such a ring, of a listed family.
+- R gets no film and no list unless a equals b and the angles are 90°, 90° and 120°, each to within 5.1 × 10⁻¹³ degrees. This check passes every R that's within 4.9 × 10⁻¹³, and every other centring.
+- Leaving out 0 0 0, a triple is listed exactly when the centring allows it and its sin θ for Kα1 is at most one, however large its indices.
+- A family's spacing is that of every triple in it, by the textbook's triclinic equation.
+- A family's multiplicity is the number of distinct triples in it. No family is empty, and no triple is in two. That a family has all of its equivalent triples is only tested.
+- A family has a Kα2 angle exactly when its sin θ for Kα2 is at most one. Both angles follow Bragg's law.
+- A family's Kα2 angle is never below its Kα1 angle. If rounding would swap them, they're made equal.
+
+The film:
+- A ring is drawn only when its sin θ is at most one. More than 0.5 mm from every such ring of a listed family, the film is blank.
 - Before the lines are given their width, each ring is at its arc to the nearest 0.01 mm, with an intensity in proportion to its multiplicity, and half as much for Kα2.
-- Once the options are read, each is used as its name says. A run that succeeds has passed all of that cell's families, and that radius, to the film and to the list, or with `--measured` to the comparison, and has saved to `--out`.
-- The comparison has a row for each reading that was read, in order. It's indexed exactly when a listed family has a ring within the tolerance at its wavelength, and otherwise forbidden exactly when a family of P's has one. For a `b` reading, and no other, those are the families that would be listed if Kα1 were as short as Kβ.
-- A row's miss is from the ring of a family that it names, and no allowed ring is nearer. Nor is any of P's, if it's forbidden. Each other family that it names has that spacing, to one part in 10¹². It has no miss only if there's no allowed ring at its wavelength, and it isn't forbidden.
-- Apart from error messages, nothing is written but `--out` and the standard output. With `--measured`, neither is written until it's been found not to be the measured file. Telling whether two names are one file is only tested.
 
-The slack is 10⁻¹¹ / V², where V is the volume that the cell would have with edges of 1. That's one part in 10¹¹ with right angles, and 1% in the flattest cell that's accepted.
+The comparison:
+- Each reading that's passed to it gets a row, in order. That those are all the readings in your file is only tested.
+- A reading is indexed exactly when an allowed family has a ring within the tolerance, at the reading's wavelength. Otherwise it's forbidden exactly when the cell would have such a ring as P.
+- A `b` reading is compared with every family that Kβ reaches, even past the end of the list.
+- A row's miss is from the ring of a family that it names, and no allowed ring is nearer. If it's forbidden, no ring of P's is nearer either. The other families that it names have the same spacing, to one part in 10¹².
+- A row lacks a miss only if it's unexplained and there's no allowed ring at its wavelength.
 
-Apart from the check on R's axes, the proofs start from the cosines of the cell's angles, and end at the families, the colour of a point and the comparison's rows, before they're printed. The claims are beside the code in src/, and the longer arguments are in src/proofs/.
+The command:
+- The film, the list and the comparison are worked out from the cell, centring, wavelengths, radius and tolerance in the options, with none mixed up and no family left out. A run that succeeds has saved to `--out`.
+- Apart from error messages, nothing is written but `--out` and the standard output. Each is first checked against the measured file, but that the check recognizes that file is only tested. **Your shell can still change the measured file:** `> rings.txt` empties it, and `2>> rings.txt` adds any error message to it.
+
+Rounding is allowed for in two ways:
+- A sin θ up to one part in 10¹² above one counts as one.
+- A spacing may be off by a fraction 10⁻¹¹ / V², where V is the volume that the cell would have with edges of 1. That's one part in 10¹¹ with right angles, and 1% in the flattest cell that's accepted. A triple whose sin θ is that close to one may be listed or not.
+
+The claims are beside the code in src/, and the longer arguments are in src/proofs/.
 
 ## What's checked as it runs
 - That each option and each reading is in its range, that Kβ is shorter than Kα1, that a `b` reading has `--kb`, and that each cosine is from -1 to 1.
@@ -112,4 +126,4 @@ Apart from the check on R's axes, the proofs start from the cosines of the cell'
 - The picture: which arc passes through each pixel, that every ring with over 2% of the strongest's exposure shows, that stronger rings are darker, that doublets split at high angle, and the holes. Eight rows of pixels are compared with the textbook's rings, for every shape of cell and for radii from 1 to 90 mm.
 - Reading the measured file, and the printed comparison. That includes a reading's spacing, the count of near families, which of two equally near rings is taken, that every family on a shared ring is named, their order, and the `Lines`, `Fits` and `Unseen` lines. Random readings, with Kβ lines and without, are compared with a slow model, for every shape of cell and every centring.
 - That `--kb` leaves the film, and the row of each reading that isn't marked `b`, the same byte for byte.
-- The exit codes and messages, the limit on the search's size, telling whether `--out` is the list's file or the measured one, and what's kept when the film or the list can't be written.
+- The exit codes and messages, the limit on the search's size at Kα1 and at Kβ, telling whether any two of `--out`, the standard output and the measured file are one file, and what's kept when the film or the list can't be written.
