@@ -28,3 +28,23 @@ These five slips were made together in a scratch copy, and all 113 claims were s
 - Never noticing that the standard output is the measured file.
 - Shifting the whole picture by 3 mm.
 - Splitting families, which gives multiplicities that are too small.
+
+## 2027-01-07, at 5f8252e
+**No bug found.** This review looked where the one above didn't, and that one's four questions are still open.
+
+### For the owner to decide
+Each was seen in copper radiation with a radius of 28.65 mm, and with aluminium as above unless another cell is given. None is against the spec or a ticket.
+
+1. **A wrong cell can index every reading, the low-angle ones too.** Give aluminium's first eight rings (19.25, 22.38, 32.60, 39.15, 41.25, 49.60, 56.10 and 58.35) to zirconia's cell (`5.15 5.21 5.32`, `90 99.2 90`, P). It says `8 indexed, 0 forbidden, 0 unexplained` and `Fits    P`. README.md warns of chance matches, but says to go by the low-angle readings, and here those match as well. The signs are `Unseen  214`, and a mean miss of 0.051 mm against aluminium's 0.009. Should the comparison say how much of the film is near some ring?
+2. **The readings are guarded only in a run that names them as `--measured`.** `--out rings.txt` without `--measured` replaces them with the film, and exits with 0. NOTES.md says that `--out` is replaced, but readings are typed by hand. Should an `--out` that exists and isn't a PPM be refused? Swapping the two options is safe, since the film is refused as readings.
+3. **Too few lengths or angles get a message about something else.** `--lengths 4.0495 --angles 90 90 90`, as one might write for a cube, gives "it doesn't take any operands". `--angles 90 --centring F` gives "--centring is needed". Both rightly exit with 2. Should they say that three numbers are needed?
+4. **At the smallest tolerances, a row doesn't show why it got its verdict.** With `--tolerance 0.001`, the readings 19.253 and 19.255 both print as `19.25` with a miss of `+0.00`, but the first is `unexplained` and the second `indexed`. Both verdicts are right. Should such a tolerance print a third decimal place?
+
+### What was tried
+- One lattice described two ways. 600 random cells, of all the Bravais types and in three beams, were each run again as a skewed primitive cell. The films were the same byte for byte, and so were the lists' angles and arcs. Spacings differed only in how an exact tie was rounded to five places. For 60 random readings a cell, of every mark, the same ones were indexed, with the same misses.
+- In those cells, every family was the whole set of triples that the cell's symmetry relates, as found by brute force. `Fits` agreed with running each centring in turn.
+- The lists' own arcs, fed back as 236,274 `a1` and `a2` readings. All were indexed at a tolerance of 0.0051 mm, with nothing unseen where all of a list's arcs fitted in one file.
+- Large cameras, with radii of 114.6, 1,000 and 10,000 mm. In four rows of pixels each, rings that stand alone were within 0.07 mm of their places, a stronger one was never lighter, and there were no stray marks. The largest took 57 s. Six ordinary films, and the low-angle rings of cells from 20 to 40 Å, were also looked at by eye.
+- Options that were repeated, misspelled, short of values or oddly written.
+- `--out` as a folder, a named pipe, a dangling or looping link, a private file and standard error, with very long and non-UTF-8 names, and past a limit on file size. After a failed or interrupted save, the old file was whole, and the next save cleared the partial one.
+- `--measured` from a slow pipe, cut short, and with 200 MB of comments.
