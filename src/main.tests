@@ -9,11 +9,17 @@ import ./textbook { Setup }
 
 fn with_tool(scene: fn()) { scenarios.run(main, autostart: false, scene) }
 
-// Runs the command for α-iron in copper radiation, with some of its options replaced.
+const iron = "--lengths 2.8665 2.8665 2.8665 --angles 90 90 90 --centring I --ka1 1.540562 --ka2 1.54439 --radius 28.65 --out film.ppm"
+
+// Runs the command for α-iron in copper radiation, with some of its options replaced. Each is
+// passed once, with its last value.
 fn run_iron(changes: Str) -> CommandResult {
-  run_command(
-    "--lengths 2.8665 2.8665 2.8665 --angles 90 90 90 --centring I --ka1 1.540562 --ka2 1.54439 --radius 28.65 -o film.ppm {changes}"
-  )
+  var by_name = Map<Text, Text>()
+  for option in "{iron} {changes}".split_text("--")[1..] {
+    by_name[option.cut(' ').0] = "--{option}"
+  }
+
+  run_command(by_name.values().join(" "))
 }
 
 fn options_for(setup: Setup) -> Text {
