@@ -1,5 +1,7 @@
 // These tests run the real main on a simulated machine.
-import server/scenarios { CommandResult, read_file_bytes, run_command, set_disk_fault, write_file }
+import server/scenarios {
+  CommandResult, read_file, read_file_bytes, run_command, set_disk_fault, write_file,
+}
 import ./comparison_check { Model, Names, draw_readings }
 import ./film_check { expect_film }
 import ./list_check { expect_list, read_names }
@@ -708,4 +710,41 @@ fn compare_each_with_model(kb: F64?) {
   }
 
   with_tool(() => expect_as_in_model(setup, 7 * Int(shape) + Int(centring)))
+}
+
+test "a second --measured is refused, and both files are kept" with scenarios {
+  command = "{iron.replace("film.ppm", each("film.ppm", "left"))} --measured left --measured right"
+  with_tool(() => {
+    write_file("left", "19.25\n26.65\n")
+    write_file("right", "22.38\n")
+    result = run_command(command)
+    expect result.exit_code == 2 and result.stdout == "" and result.stderr.contains("--measured")
+    expect read_file("left") == "19.25\n26.65\n" and read_file("right") == "22.38\n"
+    expect read_file_bytes("film.ppm") is none
+  })
+}
+
+test "so is any option that's given twice, even with the same value" with scenarios {
+  once = "{iron} --measured rings.txt --kb 1.392218 --tolerance 0.05"
+  (again, name) = each(
+    ("--lengths 2.8665 2.8665 2.8665", "--lengths"),
+    ("--angles 90 90 90", "--angles"),
+    ("--centring I", "--centring"),
+    ("--ka1 1.540562", "--ka1"),
+    ("--ka2 1.54439", "--ka2"),
+    ("--kb 1.392218", "--kb"),
+    ("--radius=28.65", "--radius"),
+    ("--out film.ppm", "--out"),
+    ("-o film.ppm", "--out"),
+    ("-oother.ppm", "--out"),
+    ("--measured rings.txt", "--measured"),
+    ("--tolerance 0.05", "--tolerance"),
+  )
+  command = each("{once} {again}", "{again} {once}")
+  with_tool(() => {
+    write_file("rings.txt", "19.25\n26.65\n")
+    expect run_command(command)
+      == CommandResult { exit_code: 2, stderr: "debye: {name} was given twice (see --help)\n" }
+    expect read_file_bytes("film.ppm") is none and read_file_bytes("other.ppm") is none
+  })
 }
