@@ -17,6 +17,7 @@
 11. Giving `--kb` changes neither the film nor the row of any reading that isn't marked `b`.
 
 ## Other rules
+- An option that's given twice is bad input, even with the same value, and `-o` and `--out` are one option. The message names it, and nothing is printed or saved. `--help` prints the help as soon as it's reached, whatever follows it.
 - The list ends where Kα1's sin θ passes one, and 0 0 0 is no reflection.
 - A Kα2 that's shorter than Kα1 is refused. So is a Kβ that isn't shorter than Kα1, and `--kb` without `--measured`.
 - With `--kb`, the heading's `Beam` line ends with Kβ. `Found` still counts the list, and no Kβ rings are drawn.

@@ -8,7 +8,7 @@ Build it with `stet build`, which writes tmp/main. For aluminium in copper radia
     tmp/main --lengths 4.0495 4.0495 4.0495 --angles 90 90 90 --centring F \
       --ka1 1.540562 --ka2 1.54439 --radius 28.65 --out tmp/aluminium.ppm
 
-Lengths and wavelengths are in ångströms, angles in degrees and the radius in millimetres. Take care to give the radius: a "57.3 mm camera" is usually named for its diameter. The centring is P, A, B, C, I, F or R.
+Lengths and wavelengths are in ångströms, angles in degrees and the radius in millimetres. Take care to give the radius: a "57.3 mm camera" is usually named for its diameter. The centring is P, A, B, C, I, F or R. An option that's given twice is refused.
 
 R needs hexagonal axes, with a equal to b and angles of 90, 90 and 120 to twelve decimal places, and is refused on any others. Give a cell on rhombohedral axes as P. So calcite is either `4.99 4.99 17.06`, `90 90 120` and R, or `6.375 6.375 6.375`, `46.08 46.08 46.08` and P.
 
@@ -31,7 +31,7 @@ Darkness is relative to the strongest ring. In a cell of about 40 Å or more, th
 It exits with 2 for bad input, and with 1 if the film or the list can't be written. If the list's reader stops early, as `head` does, it ends quietly with 141.
 
 ## Comparing with your film
-Put your readings in a file, one to a line, in any order. Each is an arc in millimetres, as the list measures it, so halve a distance that you took across the hole. Add `a1` or `a2` for half of a split doublet, or `b` for a Kβ line. An unmarked reading is an unsplit doublet, whose wavelength is (2 Kα1 + Kα2) / 3. There may be up to 1,000, and `#` starts a comment.
+Put all your readings in one file, one to a line, in any order. Each is an arc in millimetres, as the list measures it, so halve a distance that you took across the hole. Add `a1` or `a2` for half of a split doublet, or `b` for a Kβ line. An unmarked reading is an unsplit doublet, whose wavelength is (2 Kα1 + Kα2) / 3. There may be up to 1,000, and `#` starts a comment.
 
     # aluminium wire
     19.30
