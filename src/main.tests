@@ -320,6 +320,7 @@ test "bad measurements are refused, with the reason, and --out is left alone" wi
   (changes, measured, reason) = each(
     ("", "# read across the hole, and not halved\n38.60\n99.20\n", "line 3: an arc has to be from"),
     ("", "19.30\r\n\r\n22.38 c\r\n", "line 3: expected an arc"),
+    ("", "# wire\r19.25\r\n\r22.38\n26.65 x\r", "line 5: expected an arc"),
     ("", "# no filter\n19.25\n17.30 b\n", "line 3: a reading that's marked b needs --kb"),
     ("--kb 0.001", "17.30 b\n", "over 20,000,000 triples to search at Kβ"),
     ("", "# nothing yet\n", "there are no readings"),
@@ -746,5 +747,28 @@ test "so is any option that's given twice, even with the same value" with scenar
     expect run_command(command)
       == CommandResult { exit_code: 2, stderr: "debye: {name} was given twice (see --help)\n" }
     expect read_file_bytes("film.ppm") is none and read_file_bytes("other.ppm") is none
+  })
+}
+
+test "a comment ends at a carriage return, and the readings after it get rows" with scenarios {
+  expected = """
+    Cell    a = 4.0495, b = 4.0495, c = 4.0495 Å; α = 90°, β = 90°, γ = 90°; centring F
+    Beam    Kα1 = 1.540562 Å, Kα2 = 1.54439 Å
+    Camera  radius 28.65 mm
+    Found   168 reflections in 11 families
+
+         arc/mm        beam         d/Å     verdict     miss/mm        near family
+          19.25        mean     2.33848     indexed       +0.00           1 \{1 1 1}
+          22.38        mean     2.02489     indexed       +0.00           1 \{2 0 0}
+          26.65        mean     1.71885 unexplained       +4.27           0 \{2 0 0}
+
+    Lines   2 indexed, 0 forbidden, 1 unexplained; mean miss 0.003 mm
+    Fits    none
+    Unseen  none
+
+    """
+  with_tool(() => {
+    expect run_measured(aluminium, "19.25 # strong\r22.38\r26.65\r")
+      == CommandResult { stdout: expected }
   })
 }
