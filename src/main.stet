@@ -205,6 +205,11 @@ fn read_measurements(options: Options, camera: Camera, beam: Beam) -> Measuremen
     measurements.tolerance == (options.tolerance else 0.1)
   }
 
+  // No reading is lost between the parser and the comparison.
+  claim if succeeds and result is some(measurements) {
+    last readings.parse returned in_file and identical(measurements.readings, in_file)
+  }
+
   path = (try options.measured).path()
   contents = io.read(path) catch e { fail Failure.bad_input("couldn't read --measured: {e}") }
   parsed = readings.parse(contents, camera, beam) catch e {

@@ -55,3 +55,57 @@ test "any bytes are either read or refused" (contents: List<u8>) {
   readings = parse(concat([start, contents]), small_camera, unfiltered_copper) catch _ { return }
   expect readings.all(reading => 0.01 <= reading.arc <= 90.01)
 }
+
+table LineEnd     | characters: Str {
+  line_feed       | "\n"
+  carriage_return | "\r"
+  windows_pair    | "\r\n"
+}
+
+type Hundredths = Int where 1 <= it <= 9000
+
+// A line of a measured file. It's blank if it has neither a reading nor a comment.
+data Line { reading: (Hundredths, Component)?, comment: List<u8>?, end: LineEnd }
+
+fn Line.expected(self) -> Reading? {
+  (hundredths, component) = try @reading
+  Reading { arc: F64(hundredths) / 100.0, component }
+}
+
+fn file_of(lines: [Line]) -> List<u8> {
+  var file = List<u8>()
+  for line in lines {
+    if line.expected() is some(reading) {
+      file.extend("{reading.arc}")
+      if reading.component is not :unsplit { file.extend(" {reading.component.label}") }
+    }
+
+    if line.comment is some(comment) {
+      file.push('#')
+      file.extend(comment.filter(byte => byte != '\n' and byte != '\r'))
+    }
+
+    // Without this space, the two lines' ends would be Windows' pair.
+    if file.ends_with("\r") and line.end is :line_feed { file.push(' ') }
+    file.extend(line.end.characters)
+  }
+
+  file
+}
+
+test "every reading that's written is read, however the lines end" (lines: List<Line>) {
+  written = lines.filter_map(line => line.expected())
+  file = file_of(lines)
+  contents = each(file[..], file.trim_end())  // The last line needn't have an end.
+  if written.is_empty() {
+    expect parse(contents, small_camera, unfiltered_copper) fails BadReadings.empty
+  } else {
+    expect parse(contents, small_camera, unfiltered_copper) == written
+  }
+}
+
+test "a bad reading's number counts every line before it" (earlier: List<Line>, later: List<Line>) {
+  contents = concat([file_of(earlier), "26.65 x{each(LineEnd.all).characters}", file_of(later)])
+  expect parsed(contents) fails BadReadings.malformed(line_number)
+    and line_number == earlier.size + 1
+}
