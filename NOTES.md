@@ -15,6 +15,7 @@
 9. My measured file is never changed.
 10. Without `--measured`, I get the list, and the film is the same with it or without.
 11. Giving `--kb` changes neither the film nor the row of any reading that isn't marked `b`.
+12. A comparison that's printed has a row for every reading that I gave, whatever ends its line.
 
 ## Other rules
 - An option that's given twice is bad input, even with the same value, and `-o` and `--out` are one option. The message names it, and nothing is printed or saved. `--help` prints the help as soon as it's reached, whatever follows it.
@@ -40,6 +41,7 @@
 - `--out` is replaced if it exists, and is left as it was if the save fails. A run that's interrupted leaves a hidden, partial file beside it, which the next save there clears.
 - `--out` is refused if it's the file that the list is going to. A pipe that's given both gets the film and then the list.
 - `--measured` has 1 to 1,000 readings, each from 0.01 to π × radius. `--tolerance` is from 0.001 to 10 mm, and is refused without `--measured`.
+- A line ends at a line feed, a carriage return, or Windows' pair, which is one end. A file may mix them.
 - A reading's arc is a decimal number with a point, and may have a sign or an exponent. Its mark is `a1`, `a2` or `b` in lower case, after a space or a tab. Anything else before `#` is malformed, `mean` included. A byte-order mark is skipped, and a comment needn't be UTF-8.
 - A `b` reading without `--kb` is a bad reading, and its message says that it needs `--kb`.
 - A bad reading's message gives its line, counting blank lines and comments. Only the first is reported.

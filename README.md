@@ -31,7 +31,7 @@ Darkness is relative to the strongest ring. In a cell of about 40 Å or more, th
 It exits with 2 for bad input, and with 1 if the film or the list can't be written. If the list's reader stops early, as `head` does, it ends quietly with 141.
 
 ## Comparing with your film
-Put all your readings in one file, one to a line, in any order. Each is an arc in millimetres, as the list measures it, so halve a distance that you took across the hole. Add `a1` or `a2` for half of a split doublet, or `b` for a Kβ line. An unmarked reading is an unsplit doublet, whose wavelength is (2 Kα1 + Kα2) / 3. There may be up to 1,000, and `#` starts a comment.
+Put all your readings in one file, one to a line, in any order. Each is an arc in millimetres, as the list measures it, so halve a distance that you took across the hole. Add `a1` or `a2` for half of a split doublet, or `b` for a Kβ line. An unmarked reading is an unsplit doublet, whose wavelength is (2 Kα1 + Kα2) / 3. There may be up to 1,000, and `#` starts a comment. Lines may end as on Unix, Windows or an old Mac, even in one file.
 
     # aluminium wire
     19.30
@@ -100,7 +100,7 @@ The film:
 - Before the lines are given their width, each ring is at its arc to the nearest 0.01 mm, with an intensity in proportion to its multiplicity, and half as much for Kα2.
 
 The comparison:
-- Each reading that's passed to it gets a row, in order. That those are all the readings in your file is only tested.
+- Each reading that's found in your file gets a row, in order. That they're all found is only tested.
 - A reading is indexed exactly when an allowed family has a ring within the tolerance, at the reading's wavelength. Otherwise it's forbidden exactly when the cell would have such a ring as P.
 - A `b` reading is compared with every family that Kβ reaches, even past the end of the list.
 - A row's miss is from the ring of a family that it names, and no allowed ring is nearer. If it's forbidden, no ring of P's is nearer either. The other families that it names have the same spacing, to one part in 10¹².
@@ -124,6 +124,7 @@ The claims are beside the code in src/, and the longer arguments are in src/proo
 - That a family has all the triples that symmetry makes equivalent, however the axes are named and pointed, and which of them names it.
 - Reading the options, and the printed list. Its heading, columns, triples and order are compared with the textbook's formulas, for every shape of cell and every centring.
 - The picture: which arc passes through each pixel, that every ring with over 2% of the strongest's exposure shows, that stronger rings are darker, that doublets split at high angle, and the holes. Eight rows of pixels are compared with the textbook's rings, for every shape of cell and for radii from 1 to 90 mm.
-- Reading the measured file, and the printed comparison. That includes a reading's spacing, the count of near families, which of two equally near rings is taken, that every family on a shared ring is named, their order, and the `Lines`, `Fits` and `Unseen` lines. Random readings, with Kβ lines and without, are compared with a slow model, for every shape of cell and every centring.
+- Reading the measured file. Random files, with comments of any bytes and mixed line ends, have to give back every reading, or a bad one's line.
+- The printed comparison. That includes a reading's spacing, the count of near families, which of two equally near rings is taken, that every family on a shared ring is named, their order, and the `Lines`, `Fits` and `Unseen` lines. Random readings, with Kβ lines and without, are compared with a slow model, for every shape of cell and every centring.
 - That `--kb` leaves the film, and the row of each reading that isn't marked `b`, the same byte for byte.
 - The exit codes and messages, the limit on the search's size at Kα1 and at Kβ, telling whether any two of `--out`, the standard output and the measured file are one file, and what's kept when the film or the list can't be written.

@@ -31,8 +31,8 @@ pub BadReadings is Shown {
 pub fn parse(contents: [u8], camera: Camera, beam: Beam) -> List<Reading> {
   var readings = List<Reading>()
 
-  // A comment may be in any encoding.
-  text = contents.utf8_lossy()
+  // A comment may be in any encoding. `lines` doesn't end a line at a carriage return alone.
+  text = contents.utf8_lossy().replace("\r\n", "\n").replace("\r", "\n")
   for index, line in text.lines() {
     words = line.cut('#').0.words().list()
     if words.is_empty() { continue }
