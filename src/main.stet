@@ -232,10 +232,13 @@ fn read_measurements(options: Options, camera: Camera, beam: Beam) -> Measuremen
   Measurements { readings: parsed, tolerance: options.tolerance else default_tolerance }
 }
 
-// A pipe or a device can take both the film and the list, but saving to a file replaces it. If
-// either can't be looked at, that's left for its write to report.
-fn is_lists_file(path: Path) -> Bool {
-  (io.stat(path)?.kind is some(:file) and io.is_same_file(path, "/dev/stdout")) catch _ { false }
+fn is_lists_file(path: Path) -> Bool { is_ordinary_file_of("/dev/stdout", path) }
+fn is_errors_file(path: Path) -> Bool { is_ordinary_file_of("/dev/stderr", path) }
+
+// Only an ordinary file can be damaged by a second use, so a pipe or a terminal doesn't count. If
+// either can't be looked at, that's left for its read or write to report.
+fn is_ordinary_file_of(stream: Path, path: Path) -> Bool {
+  (io.stat(path)?.kind is some(:file) and io.is_same_file(path, stream)) catch _ { false }
 }
 
 fn report_error(exit_code: u8, message: Str) -> u8 {
@@ -243,6 +246,16 @@ fn report_error(exit_code: u8, message: Str) -> u8 {
 }
 
 fn main() -> u8 {
+  // Once the options are read, no message is given until it's known to miss the measured file.
+  claim never uses Log except [cli.report, report_error]
+  claim never uses Stderr
+  claim before cli.report(_) { cli.read<Options> never returned _ }
+  claim before report_error(_, _) {
+    any cli.read<Options>(_, _, _, _, _) returned options {
+      if options.measured is some(file) { is_errors_file(file.path()) returned false }
+    }
+  }
+
   options = cli.read<Options>("debye", reject_repeats: true) catch e { return cli.report(e) }
   run(options) catch failure {
     return match failure {
