@@ -1,6 +1,7 @@
 # Notes
 
 ## Open questions about the spec
+- Should `--help` guard the measured file too? It prints before any option is used, so `--measured rings.txt --help >> rings.txt` adds the help to that file. For now that counts as a mistake in the options.
 - Should a `b` reading be allowed a larger search? Kβ reaches reflections that the list doesn't, and the ticket doesn't say what happens when there are too many. For now the limit of 20 million triples holds at Kβ too, but only if a reading is marked `b`. So in copper radiation, a cube of 94 to 103 Å can be compared only without its `b` readings.
 
 ## Rules that must always hold
@@ -12,7 +13,7 @@
 6. Where rings don't overlap, a stronger one is darker, apart from the film's slight grain.
 7. I never get a list or a film for R unless my axes are the hexagonal ones that R is defined on.
 8. A reading is indexed exactly when a reflection that my centring allows has a ring near it at its wavelength, and no allowed ring is nearer than the one named.
-9. My measured file is never changed.
+9. A file that I give as `--measured` is never changed, within two limits: a mistake in the options may be reported into it, and the shell's `>` empties it.
 10. Without `--measured`, I get the list, and the film is the same with it or without.
 11. Giving `--kb` changes neither the film nor the row of any reading that isn't marked `b`.
 12. A comparison that's printed has a row for every reading that I gave, whatever ends its line.
@@ -53,4 +54,5 @@
 - `Fits` tries P, A, B, C, I, F and R in that order, and R only on axes where it's accepted.
 - `Unseen` counts the listed families that are near no reading, and whose Kα1 arc is from 2.5 mm to the largest reading, whatever its mark. It names the first ten, widest first, with shared rings ordered as in a row.
 - The command exits with 0 whatever the verdicts. A measured file that's unreadable or bad exits with 2, prints nothing on standard output, and leaves `--out` alone.
-- `--out` is refused if it's the measured file under any name. So is a run whose standard output is that file, as with `>> rings.txt`. The command can't stop the shell from emptying the file with `>`, or from sending error messages to it with `2>>`.
+- `--out` is refused if it's the measured file under any name. So is a run whose standard output is that file, as with `>> rings.txt`.
+- When standard error is the measured file, under any name, there's no message, and the exit code, standard output and film are as they'd otherwise be. Only an ordinary file counts, so a terminal or a pipe still gets its messages.

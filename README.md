@@ -67,7 +67,11 @@ A ring is near a reading if they're at most 0.1 mm apart, at the reading's wavel
 
 **A crowded cell indexes readings by chance.** Zirconia has 363 families, and in this camera and beam over 60% of its film beyond 25 mm is near some ring. So for such a cell, go by the low-angle readings, and use the smallest tolerance that your measuring allows.
 
-It exits with 0 whatever the verdicts. A bad reading is bad input, and the message gives its line. The command refuses to send the film or the comparison to the measured file.
+It exits with 0 whatever the verdicts. A bad reading is bad input, and the message gives its line.
+
+The command refuses to send the film or the comparison to the measured file. If its errors are going to that file, as with `2>> rings.txt`, it gives no message, so go by the exit code. There are two limits:
+- A mistake in the options may still be reported into the file. So may the help, with `--help >> rings.txt`.
+- The shell's `>` still empties the file, before the command starts.
 
 ### Kβ lines
 Without a filter, strong rings have a faint Kβ companion at a smaller arc, which would count against a good cell. Mark each with `b`, and give the tube's Kβ wavelength as `--kb`, such as `--kb 1.392218` for copper. It has to be shorter than Kα1, and needs `--measured`. For aluminium as F, the readings `17.30 b`, `19.25` and `76.50 b` give:
@@ -108,7 +112,7 @@ The comparison:
 
 The command:
 - The film, the list and the comparison are worked out from the cell, centring, wavelengths, radius and tolerance in the options, with none mixed up and no family left out. A run that succeeds has saved to `--out`.
-- Apart from error messages, nothing is written but `--out` and the standard output. Each is first checked against the measured file, but that the check recognizes that file is only tested. **Your shell can still change the measured file:** `> rings.txt` empties it, and `2>> rings.txt` adds any error message to it.
+- Apart from error messages, nothing is written but `--out` and the standard output. Each is first checked against the measured file, and so is each of the command's own messages, once the options are read. That the check recognizes that file is only tested, and so is that Stet's runtime adds no message of its own.
 
 Rounding is allowed for in two ways:
 - A sin θ up to one part in 10¹² above one counts as one.
@@ -127,4 +131,4 @@ The claims are beside the code in src/, and the longer arguments are in src/proo
 - Reading the measured file. Random files, with comments of any bytes and mixed line ends, have to give back every reading, or a bad one's line.
 - The printed comparison. That includes a reading's spacing, the count of near families, which of two equally near rings is taken, that every family on a shared ring is named, their order, and the `Lines`, `Fits` and `Unseen` lines. Random readings, with Kβ lines and without, are compared with a slow model, for every shape of cell and every centring.
 - That `--kb` leaves the film, and the row of each reading that isn't marked `b`, the same byte for byte.
-- The exit codes and messages, the limit on the search's size at Kα1 and at Kβ, telling whether any two of `--out`, the standard output and the measured file are one file, and what's kept when the film or the list can't be written.
+- The exit codes and messages, the limit on the search's size at Kα1 and at Kβ, telling whether any two of `--out`, the standard output and the measured file are one file, or standard error is the measured file, and what's kept when the film or the list can't be written.

@@ -1,7 +1,9 @@
 // The command: reads the options, saves the film and prints the list of reflections, or
 // compares them with the rings that were measured.
 import cli
+import exec
 import io
+import net
 import system
 import ./bragg { Beam }
 import ./camera { Camera, Radius }
@@ -161,6 +163,13 @@ fn run(options: Options) {
     if options.measured is some(file) { is_lists_file(file.path()) returned false }
   }
 
+  // If errors are going there, standard error is closed before the save.
+  claim before io.save_or_print(_, _) {
+    if options.measured is some(file) {
+      is_errors_file(file.path()) returned false or close_standard_error called
+    }
+  }
+
   // There's never a film or a list for R on axes that it isn't defined on.
   claim if options.centring is :rhombohedral and not options.has_axes_for_r(5.1e-13) {
     fails :bad_input(_) and io.save_or_print never called and io.with_stdout never called
@@ -173,6 +182,11 @@ fn run(options: Options) {
 
   camera = Camera { radius: options.radius }
   measurements = read_measurements(options, camera, experiment.beam)
+
+  // Stet's runtime has messages of its own, as when a save is denied, and only this stops those. It
+  // can't come sooner, since /dev/stderr may be the name that --measured or --out was given.
+  if options.are_errors_going_to_measured() { close_standard_error() }
+
   families = experiment.families()
   compared = measurements.map(
     measured => Comparison(experiment, camera, families, measured)
@@ -235,10 +249,19 @@ fn read_measurements(options: Options, camera: Camera, beam: Beam) -> Measuremen
 fn is_lists_file(path: Path) -> Bool { is_ordinary_file_of("/dev/stdout", path) }
 fn is_errors_file(path: Path) -> Bool { is_ordinary_file_of("/dev/stderr", path) }
 
+fn Options.are_errors_going_to_measured(self) -> Bool {
+  @measured is some(file) and is_errors_file(file.path())
+}
+
 // Only an ordinary file can be damaged by a second use, so a pipe or a terminal doesn't count. If
 // either can't be looked at, that's left for its read or write to report.
 fn is_ordinary_file_of(stream: Path, path: Path) -> Bool {
   (io.stat(path)?.kind is some(:file) and io.is_same_file(path, stream)) catch _ { false }
+}
+
+// Whatever is written to it afterwards is dropped.
+fn close_standard_error() {
+  if Exec.standard_stream(:error) is :ok(stream) { Net.close(stream) }
 }
 
 fn report_error(exit_code: u8, message: Str) -> u8 {
@@ -246,7 +269,8 @@ fn report_error(exit_code: u8, message: Str) -> u8 {
 }
 
 fn main() -> u8 {
-  // Once the options are read, no message is given until it's known to miss the measured file.
+  // Once the options are read, each message waits for a check that it isn't going to the measured
+  // file.
   claim never uses Log except [cli.report, report_error]
   claim never uses Stderr
   claim before cli.report(_) { cli.read<Options> never returned _ }
@@ -258,10 +282,13 @@ fn main() -> u8 {
 
   options = cli.read<Options>("debye", reject_repeats: true) catch e { return cli.report(e) }
   run(options) catch failure {
-    return match failure {
-      :bad_input(message) => report_error(2, message)
-      :write_failed(message) => report_error(1, message)
+    (exit_code, message) = match failure {
+      :bad_input(message) => (u8(2), message)
+      :write_failed(message) => (u8(1), message)
     }
+
+    if options.are_errors_going_to_measured() { return exit_code }
+    return report_error(exit_code, message)
   }
 
   0
