@@ -772,3 +772,11 @@ test "a comment ends at a carriage return, and the readings after it get rows" w
       == CommandResult { stdout: expected }
   })
 }
+
+test "too few or too many lengths or angles get a message about that" with scenarios {
+  (name, values) = each(("--lengths", "4.0495"), ("--angles", "90"), ("--angles", "90 90 90 90"))
+  with_tool(() => {
+    expect run_iron("{name} {values}")
+      == CommandResult { exit_code: 2, stderr: "debye: {name} needs three numbers (see --help)\n" }
+  })
+}
