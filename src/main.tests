@@ -780,3 +780,25 @@ test "too few or too many lengths or angles get a message about that" with scena
       == CommandResult { exit_code: 2, stderr: "debye: {name} needs three numbers (see --help)\n" }
   })
 }
+
+test "they get it exactly when there aren't three, wherever the option is" with scenarios {
+  (name, other) = each(("--lengths", "--angles 90 90 90"), ("--angles", "--lengths 3 3 3"))
+  (count, value) = (each(0..=5), each("60", "-60", "-.6e2"))
+  var options: List<Text> = [other, "--centring P", "-o film.ppm", "--ka1=99 --ka2=99 --radius=1"]
+  options.insert(each(0..=4), name + " {value}".repeat(count))
+  with_tool(() => {
+    result = run_command(options.join(" "))
+    if count != 3 {
+      expect result == CommandResult {
+        exit_code: 2,
+        stderr: "debye: {name} needs three numbers (see --help)\n",
+      }
+
+      expect read_file_bytes("film.ppm") is none
+    } else if value == "60" {
+      expect result.exit_code == 0 and result.stderr == ""
+    } else {
+      expect result.exit_code == 2 and result.stderr.starts_with("debye: {name}: has to be ")
+    }
+  })
+}
