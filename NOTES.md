@@ -20,6 +20,7 @@
 
 ## Other rules
 - An option that's given twice is bad input, even with the same value, and `-o` and `--out` are one option. The message names it, and nothing is printed or saved. `--help` prints the help as soon as it's reached, whatever follows it.
+- If `--lengths` or `--angles` has fewer or more than three values before the next option or the end, the message names it and says that it needs three numbers. A negative number is a value. If something else is wrong too, either reason may be given.
 - The list ends where Kα1's sin θ passes one, and 0 0 0 is no reflection.
 - A Kα2 that's shorter than Kα1 is refused. So is a Kβ that isn't shorter than Kα1, and `--kb` without `--measured`.
 - With `--kb`, the heading's `Beam` line ends with Kβ. `Found` still counts the list, and no Kβ rings are drawn.

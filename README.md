@@ -8,7 +8,7 @@ Build it with `stet build`, which writes tmp/main. For aluminium in copper radia
     tmp/main --lengths 4.0495 4.0495 4.0495 --angles 90 90 90 --centring F \
       --ka1 1.540562 --ka2 1.54439 --radius 28.65 --out tmp/aluminium.ppm
 
-Lengths and wavelengths are in ångströms, angles in degrees and the radius in millimetres. Take care to give the radius: a "57.3 mm camera" is usually named for its diameter. The centring is P, A, B, C, I, F or R. An option that's given twice is refused.
+Lengths and wavelengths are in ångströms, angles in degrees and the radius in millimetres. Take care to give the radius: a "57.3 mm camera" is usually named for its diameter. The centring is P, A, B, C, I, F or R. `--lengths` and `--angles` each need three numbers, even for a cube. An option that's given twice is refused.
 
 R needs hexagonal axes, with a equal to b and angles of 90, 90 and 120 to twelve decimal places, and is refused on any others. Give a cell on rhombohedral axes as P. So calcite is either `4.99 4.99 17.06`, `90 90 120` and R, or `6.375 6.375 6.375`, `46.08 46.08 46.08` and P.
 

@@ -5,6 +5,7 @@ import exec
 import io
 import net
 import system
+import ./arguments
 import ./bragg { Beam }
 import ./camera { Camera, Radius }
 import ./cell { Angle, Cell, Length }
@@ -264,6 +265,12 @@ fn close_standard_error() {
   if Exec.standard_stream(:error) is :ok(stream) { Net.close(stream) }
 }
 
+// A wrong count of lengths or angles shifts the arguments after it, so it's the mistake to report.
+fn clarified(error: cli.Error) -> cli.Error {
+  option = arguments.miscounted_option(Env.args().map(argument => "{argument}")) else return error
+  cli.invalid("debye", "{system.unquoted_line(option)} needs three numbers")
+}
+
 fn report_error(exit_code: u8, message: Str) -> u8 {
   io.report(exit_code, "debye: {system.unquoted_line(message)}")
 }
@@ -280,7 +287,10 @@ fn main() -> u8 {
     }
   }
 
-  options = cli.read<Options>("debye", reject_repeats: true) catch e { return cli.report(e) }
+  options = cli.read<Options>("debye", reject_repeats: true) catch e {
+    return cli.report(clarified(e))
+  }
+
   run(options) catch failure {
     (exit_code, message) = match failure {
       :bad_input(message) => (u8(2), message)
