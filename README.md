@@ -65,7 +65,9 @@ A ring is near a reading if they're at most 0.1 mm apart, at the reading's wavel
 - `Fits` gives each centring that would index every reading. Without the stray 26.65, that's `P A B C F` here.
 - `Unseen` counts the listed families that are near no reading, from the exit hole's edge to your largest reading, and names the first ten.
 
-**A crowded cell indexes readings by chance.** Zirconia has 363 families, and in this camera and beam over 60% of its film beyond 25 mm is near some ring. So for such a cell, go by the low-angle readings, and use the smallest tolerance that your measuring allows.
+**A crowded cell indexes readings by chance, even low-angle ones.** Zirconia (`5.15 5.21 5.32`, `90 99.2 90`, P) has 363 families, and in this camera and beam it indexes all of aluminium's first eight rings. So use the smallest tolerance that your measuring allows, and look for two warnings:
+- A mean miss near half the tolerance. For those rings, zirconia's is 0.051 mm, and aluminium's is 0.009.
+- A long `Unseen`. Zirconia has 214 families unseen, and aluminium has none.
 
 It exits with 0 whatever the verdicts. A bad reading is bad input, and the message gives its line.
 

@@ -802,3 +802,17 @@ test "they get it exactly when there aren't three, wherever the option is" with 
     }
   })
 }
+
+test "a wrong, crowded cell indexes aluminium, with a large mean miss and many unseen"
+    with scenarios {
+  measured = "19.25\n22.38\n32.60\n39.15\n41.25\n49.60\n56.10\n58.35\n"
+  (changes, mean_miss, unseen) = each(
+    (aluminium, "0.009", "none\n"),
+    ("--lengths 5.15 5.21 5.32 --angles 90 99.2 90 --centring P", "0.051", "214: "),
+  )
+  with_tool(() => {
+    printed = run_measured(changes, measured).stdout
+    expect printed.contains("8 indexed, 0 forbidden, 0 unexplained; mean miss {mean_miss} mm\n")
+    expect printed.contains("\nUnseen  {unseen}")
+  })
+}
