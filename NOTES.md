@@ -2,7 +2,6 @@
 
 ## Open questions about the spec
 - Should `--help` guard the measured file too? It prints before any option is used, so `--measured rings.txt --help >> rings.txt` adds the help to that file. For now that counts as a mistake in the options.
-- Should a `b` reading be allowed a larger search? Kβ reaches reflections that the list doesn't, and the ticket doesn't say what happens when there are too many. For now the limit of 20 million triples holds at Kβ too, but only if a reading is marked `b`. So in copper radiation, a cube of 94 to 103 Å can be compared only without its `b` readings.
 
 ## Rules that must always hold
 1. A reflection that the camera can reach is omitted exactly when the centring forbids it.
@@ -33,14 +32,14 @@
 - Any other R is bad input: the command exits with 2, prints no list, and neither creates nor changes `--out`. Its one message gives the axes that R needs, and says that a cell on rhombohedral axes is given as P. If the input is bad in another way too, either reason may be given.
 - Angles that enclose no volume are refused, and so are those that enclose less than about 0.00003 abc.
 - Lengths and wavelengths are from 0.001 to 1,000,000 Å, and the radius is from 1 to 10,000 mm, so that the arithmetic stays finite and the picture can be made.
-- A cell with over 20 million triples to search, about (4a/λ)(4b/λ)(4c/λ), is refused, since the list is held in memory. That's a cube of 103 Å in copper radiation, and takes up to 1.2 GB, or 1.6 GB with `--measured`. If a reading is marked `b`, λ is Kβ, and it takes up to 2.7 GB.
+- A cell with over 20 million triples to search, about (4a/λ)(4b/λ)(4c/λ), is refused, since the list is held in memory. That's a cube of 103 Å in copper radiation, and takes up to 1.2 GB, or 1.6 GB with `--measured`. If a reading is marked `b`, the same limit holds with Kβ as λ, and it takes up to 2.7 GB.
 - The film is in the Straumanis mounting, with holes 5 mm across at a quarter and three quarters of its length. A ring that falls inside a hole is listed but can't be seen.
 - A ring's intensity is its multiplicity, and half of that for Kα2.
 - Darkness is relative to the strongest ring, with no least darkness.
 - Every line is about 0.2 mm wide, so a larger camera splits doublets sooner. Rings that overlap add up, and the strongest is nearly black.
 - A cell with no rings gives an empty list and a blank film, and is not an error.
 - The film is saved before the list is printed, so it's whole even if the list's reader stops early.
-- `--out` is replaced if it exists, and is left as it was if the save fails. A run that's interrupted leaves a hidden, partial file beside it, which the next save there clears.
+- `--out` replaces any file that isn't this run's measured file or standard output, and is left as it was if the save fails. A run that's interrupted leaves a hidden, partial file beside it, which the next save there clears.
 - `--out` is refused if it's the file that the list is going to. A pipe that's given both gets the film and then the list.
 - `--measured` has 1 to 1,000 readings, each from 0.01 to π × radius. `--tolerance` is from 0.001 to 10 mm, and is refused without `--measured`.
 - A line ends at a line feed, a carriage return, or Windows' pair, which is one end. A file may mix them.
@@ -51,9 +50,10 @@
 - A `b` reading is compared with every reflection that has a Kβ ring, including those past the end of the list, in its row and in `Fits`. So it may name a family that isn't listed.
 - A row's miss is from the nearest allowed ring, however far, or from the nearest of P's if it's forbidden. Of two equally near, it's from the wider spacing. A miss that rounds to zero is +0.00.
 - A row names every family whose spacing agrees with that ring's to one part in 10¹², by their names' largest h, then k, then l. A forbidden row's families are named as P's list would name them.
+- Arcs and misses have two decimal places at every tolerance.
 - The comparison's counts have no commas, unlike the heading's.
 - `Fits` tries P, A, B, C, I, F and R in that order, and R only on axes where it's accepted.
-- `Unseen` counts the listed families that are near no reading, and whose Kα1 arc is from 2.5 mm to the largest reading, whatever its mark. It names the first ten, widest first, with shared rings ordered as in a row.
+- `Unseen` counts the listed families that are near no reading, and whose Kα1 arc is from 2.5 mm to the largest reading, whatever its mark. It names the first ten, widest first, with shared rings ordered as in a row. A `b` reading alone counts as seeing its family.
 - The command exits with 0 whatever the verdicts. A measured file that's unreadable or bad exits with 2, prints nothing on standard output, and leaves `--out` alone.
 - `--out` is refused if it's the measured file under any name. So is a run whose standard output is that file, as with `>> rings.txt`.
 - When standard error is the measured file, under any name, there's no message, and the exit code, standard output and film are as they'd otherwise be. Only an ordinary file counts, so a terminal or a pipe still gets its messages.
