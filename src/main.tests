@@ -750,6 +750,27 @@ test "so is any option that's given twice, even with the same value" with scenar
   })
 }
 
+test "with one --measured, that file's readings are compared" with scenarios {
+  expected = """
+    Cell    a = 4.0495, b = 4.0495, c = 4.0495 Å; α = 90°, β = 90°, γ = 90°; centring F
+    Beam    Kα1 = 1.540562 Å, Kα2 = 1.54439 Å
+    Camera  radius 28.65 mm
+    Found   168 reflections in 11 families
+
+         arc/mm        beam         d/Å     verdict     miss/mm        near family
+          19.25        mean     2.33848     indexed       +0.00           1 \{1 1 1}
+          26.65        mean     1.71885 unexplained       +4.27           0 \{2 0 0}
+
+    Lines   1 indexed, 0 forbidden, 1 unexplained; mean miss 0.004 mm
+    Fits    none
+    Unseen  1: \{2 0 0}
+
+    """
+  with_tool(() => {
+    expect run_measured(aluminium, "19.25\n26.65\n") == CommandResult { stdout: expected }
+  })
+}
+
 test "a comment ends at a carriage return, and the readings after it get rows" with scenarios {
   expected = """
     Cell    a = 4.0495, b = 4.0495, c = 4.0495 Å; α = 90°, β = 90°, γ = 90°; centring F
