@@ -1,8 +1,5 @@
 # Notes
 
-## Open questions about the spec
-- Should `--help` guard the measured file too? It prints before any option is used, so `--measured rings.txt --help >> rings.txt` adds the help to that file. For now that counts as a mistake in the options.
-
 ## Rules that must always hold
 1. A reflection that the camera can reach is omitted exactly when the centring forbids it.
 2. A family's multiplicity is the number of distinct triples listed under it, and no triple is listed twice.
@@ -12,7 +9,7 @@
 6. Where rings don't overlap, a stronger one is darker, apart from the film's slight grain.
 7. I never get a list or a film for R unless my axes are the hexagonal ones that R is defined on.
 8. A reading is indexed exactly when a reflection that my centring allows has a ring near it at its wavelength, and no allowed ring is nearer than the one named.
-9. A file that I give as `--measured` is never changed, within two limits: a mistake in the options may be reported into it, and the shell's `>` empties it.
+9. A file that I give as `--measured` is never changed, within three limits. The help, or a mistake in the options, may be printed into it. The shell's `>` empties it. With `2>>`, a message may reach it if the command isn't allowed to look at it.
 10. Without `--measured`, I get the list, and the film is the same with it or without.
 11. Giving `--kb` changes neither the film nor the row of any reading that isn't marked `b`.
 12. A comparison that's printed has a row for every reading that I gave, whatever ends its line.

@@ -71,9 +71,10 @@ A ring is near a reading if they're at most 0.1 mm apart, at the reading's wavel
 
 It exits with 0 whatever the verdicts. A bad reading is bad input, and the message gives its line.
 
-The command refuses to send the film or the comparison to the measured file. If its errors are going to that file, as with `2>> rings.txt`, it gives no message, so go by the exit code. There are two limits:
+The command refuses to send the film or the comparison to the measured file. If its errors are going to that file, as with `2>> rings.txt`, it gives no message, so go by the exit code. There are three limits:
 - A mistake in the options may still be reported into the file. So may the help, with `--help >> rings.txt`.
 - The shell's `>` still empties the file, before the command starts.
+- With `2>> rings.txt`, a message may still reach the file if the command isn't allowed to look at it. That happens when `--out` is a folder and `--measured` is a link leading out of that folder.
 
 ### Kβ lines
 Without a filter, strong rings have a faint Kβ companion at a smaller arc, which would count against a good cell. Mark each with `b`, and give the tube's Kβ wavelength as `--kb`, such as `--kb 1.392218` for copper. It has to be shorter than Kα1, and needs `--measured`. For aluminium as F, the readings `17.30 b`, `19.25` and `76.50 b` give:
