@@ -1,11 +1,19 @@
 // Finds a wrong count of lengths or angles. std/cli takes the next three arguments whatever they
 // are, so its own message would be about whatever is left over.
+import cli
+import system
 
 const taking_three: List<Text> = ["--lengths", "--angles"]
 
+// A wrong count of lengths or angles shifts the arguments after it, so it's the mistake to report.
+pub fn clarified(error: cli.Error) -> cli.Error {
+  option = miscounted_option(Env.args().map(argument => "{argument}")) else return error
+  cli.invalid("debye", "{system.unquoted_line(option)} needs three numbers")
+}
+
 // Returns the first of those options that doesn't have three values before the next option or the
 // end.
-pub fn miscounted_option(arguments: [Text]) -> Text? {
+fn miscounted_option(arguments: [Text]) -> Text? {
   for at, argument in arguments {
     if argument == "--" { break }  // The rest are operands.
     (name, joined_value) = argument.cut('=')

@@ -2,6 +2,7 @@
 import server/scenarios {
   CommandResult, read_file, read_file_bytes, run_command, set_disk_fault, write_file,
 }
+import ./centring { Centring }
 import ./comparison_check { Model, Names, draw_readings }
 import ./film_check { expect_film }
 import ./list_check { expect_list, read_names }

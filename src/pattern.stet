@@ -8,7 +8,7 @@ import ./miller { Hkl, hkl }
 import ./symmetry { Symmetry }
 
 // Every reflection is held in memory. This allows a cubic cell of 100 Å in copper radiation.
-pub const max_triples = 20_000_000
+const max_triples = 20_000_000
 
 pub type Family {
   pub readonly leader: Hkl,
@@ -42,6 +42,10 @@ pub type Experiment {
 
 // There would be more than `max_triples` to search.
 pub data TooManyReflections {}
+
+pub TooManyReflections is Shown {
+  fn text(self) -> Text { "that's over {max_triples.with_commas()} triples to search" }
+}
 
 pub fn Experiment.new(cell: Cell, centring: Centring, beam: Beam) -> Experiment {
   claim if succeeds {
