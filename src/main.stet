@@ -1,16 +1,14 @@
 // The command: reads the options, saves the film and prints the list of reflections, or
 // compares them with the rings that were measured.
 import cli
-import exec
 import io
-import net
-import system
 import ./arguments
 import ./bragg { Beam }
 import ./camera { Camera }
 import ./comparison { Comparison, Measurements }
 import ./exposure { Exposure }
 import ./failure { Failure }
+import ./files
 import ./film
 import ./listing
 import ./options { Options, default_tolerance }
@@ -51,7 +49,8 @@ fn run(options: Options) {
 
   // The film is saved where --out says, and not over the list.
   claim before io.save_or_print(path, _) {
-    identical(path, some(options.out.path())) and is_lists_file(options.out.path()) returned false
+    identical(path, some(options.out.path()))
+      and files.is_standard_output(options.out.path()) returned false
   }
 
   claim if succeeds { io.save_or_print returned _ }
@@ -65,13 +64,13 @@ fn run(options: Options) {
   }
 
   claim before io.with_stdout(_) {
-    if options.measured is some(file) { is_lists_file(file.path()) returned false }
+    if options.measured is some(file) { files.is_standard_output(file.path()) returned false }
   }
 
   // If errors are going there, standard error is closed before the save.
   claim before io.save_or_print(_, _) {
     if options.measured is some(file) {
-      is_errors_file(file.path()) returned false or close_standard_error called
+      files.is_standard_error(file.path()) returned false or files.close_standard_error called
     }
   }
 
@@ -81,16 +80,11 @@ fn run(options: Options) {
   }
 
   experiment = set_up(options)
-  if is_lists_file(options.out.path()) {
-    fail Failure.bad_input("--out is the file that the list is going to: give each its own")
-  }
+  files.protect_standard_output(options.out.path())
 
   camera = Camera { radius: options.radius }
   measurements = read_measurements(options, camera, experiment.beam)
-
-  // Stet's runtime has messages of its own, as when a save is denied, and only this stops those. It
-  // can't come sooner, since /dev/stderr may be the name that --measured or --out was given.
-  if are_errors_going_to_measured(options) { close_standard_error() }
+  if options.measured is some(file) { files.protect_measured(file.path(), options.out.path()) }
 
   families = experiment.families()
   compared = measurements.map(
@@ -100,10 +94,7 @@ fn run(options: Options) {
   }
 
   // The film comes first, so that it's saved even if the list's reader stops early, as `head` does.
-  exposure = Exposure(camera, families)
-  io.save_or_print(options.out.path(), add => film.write_ppm(camera, exposure, add)) catch e {
-    fail Failure.write_failed("couldn't save the film: {e}")
-  }
+  files.save_film(options.out.path(), camera, Exposure(camera, families))
 
   if compared is some(comparison) {
     io.with_stdout(add => report.write(experiment, camera, families, comparison, add)) catch e {
@@ -116,7 +107,7 @@ fn run(options: Options) {
   }
 }
 
-// Returns none without --measured. It fails if the run's output would change the measured file.
+// Returns none without --measured.
 fn read_measurements(options: Options, camera: Camera, beam: Beam) -> Measurements? {
   claim if succeeds and result is some(measurements) {
     measurements.tolerance == (options.tolerance else 0.1)
@@ -127,59 +118,23 @@ fn read_measurements(options: Options, camera: Camera, beam: Beam) -> Measuremen
     last readings.parse returned in_file and identical(measurements.readings, in_file)
   }
 
-  path = (try options.measured).path()
-  contents = io.read(path) catch e { fail Failure.bad_input("couldn't read --measured: {e}") }
+  contents = files.read_measured((try options.measured).path())
   parsed = readings.parse(contents, camera, beam) catch e {
     fail Failure.bad_input("--measured: {e}")
-  }
-
-  // If there's no telling what --out is, it isn't safe to save there.
-  is_out = io.is_same_file(options.out.path(), path) catch e {
-    fail Failure.write_failed("couldn't save the film: {e}")
-  }
-
-  if is_out {
-    fail Failure.bad_input("--out is the measured file: give the film its own")
-  }
-
-  if is_lists_file(path) {
-    fail Failure.bad_input("the comparison is going to the measured file: give it its own")
   }
 
   Measurements { readings: parsed, tolerance: options.tolerance else default_tolerance }
 }
 
-fn is_lists_file(path: Path) -> Bool { is_ordinary_file_of("/dev/stdout", path) }
-fn is_errors_file(path: Path) -> Bool { is_ordinary_file_of("/dev/stderr", path) }
-
-fn are_errors_going_to_measured(options: Options) -> Bool {
-  options.measured is some(file) and is_errors_file(file.path())
-}
-
-// Only an ordinary file can be damaged by a second use, so a pipe or a terminal doesn't count. If
-// either can't be looked at, that's left for its read or write to report.
-fn is_ordinary_file_of(stream: Path, path: Path) -> Bool {
-  (io.stat(path)?.kind is some(:file) and io.is_same_file(path, stream)) catch _ { false }
-}
-
-// Whatever is written to it afterwards is dropped.
-fn close_standard_error() {
-  if Exec.standard_stream(:error) is :ok(stream) { Net.close(stream) }
-}
-
-fn report_error(exit_code: u8, message: Str) -> u8 {
-  io.report(exit_code, "debye: {system.unquoted_line(message)}")
-}
-
 fn main() -> u8 {
   // Once the options are read, each message waits for a check that it isn't going to the measured
   // file.
-  claim never uses Log except [cli.report, report_error]
+  claim never uses Log except [cli.report, files.print_message]
   claim never uses Stderr
   claim before cli.report(_) { cli.read<Options> never returned _ }
-  claim before report_error(_, _) {
+  claim before files.print_message(_) {
     any cli.read<Options>(_, _, _, _, _) returned options {
-      if options.measured is some(file) { is_errors_file(file.path()) returned false }
+      if options.measured is some(file) { files.is_standard_error(file.path()) returned false }
     }
   }
 
@@ -187,10 +142,6 @@ fn main() -> u8 {
     return cli.report(arguments.clarified(e))
   }
 
-  run(options) catch failure {
-    if are_errors_going_to_measured(options) { return failure.exit_code() }
-    return report_error(failure.exit_code(), failure.message())
-  }
-
+  run(options) catch failure { return files.report(failure, options.measured?.path()) }
   0
 }
