@@ -63,11 +63,15 @@ fn cosine(degrees: F64) -> Cosine { short_of_right(degrees).to_radians().sin() }
 // distance from 90, but to twelve places they are.
 fn short_of_right(degrees: F64) -> F64 { ((90.0 - degrees) * 1e12).round() / 1e12 }
 
+// So angles count as the same up to half a unit in the twelfth place. Rounding blurs that line, and
+// claims use these bounds on either side of it, in degrees.
+pub const always_same_within = 4.9e-13
+pub const never_same_beyond = 5.1e-13
+
 // The usual setting, which is the one that R centring is defined on.
 pub fn Cell.has_hexagonal_axes(self) -> Bool {
-  // The line is drawn at half a unit in the twelfth decimal place, give or take rounding.
-  claim if result { are_near_hexagonal(@lengths, @angles, 5.1e-13) }
-  claim if are_near_hexagonal(@lengths, @angles, 4.9e-13) { result }
+  claim if result { are_near_hexagonal(@lengths, @angles, never_same_beyond) }
+  claim if are_near_hexagonal(@lengths, @angles, always_same_within) { result }
 
   proof near_right_angle(@angles[0])
   proof near_right_angle(@angles[1])

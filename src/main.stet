@@ -14,7 +14,7 @@ import ./listing
 import ./options { Options, default_tolerance }
 import ./readings
 import ./report
-import ./setup { has_axes_for_r, set_up }
+import ./setup { is_r_on_other_axes, set_up }
 
 fn run(options: Options) {
   // The film and the list are both of all the cell's families, in the camera that was asked for.
@@ -75,7 +75,7 @@ fn run(options: Options) {
   }
 
   // There's never a film or a list for R on axes that it isn't defined on.
-  claim if options.centring is :rhombohedral and not has_axes_for_r(options, 5.1e-13) {
+  claim if is_r_on_other_axes(options) {
     fails :bad_input(_) and io.save_or_print never called and io.with_stdout never called
   }
 

@@ -16,12 +16,11 @@ pub fn set_up(options: Options) -> Experiment {
   }
 
   // R is refused on other axes.
-  claim if options.centring is :rhombohedral and not has_axes_for_r(options, 5.1e-13) {
-    fails :bad_input(_)
-  }
+  claim if is_r_on_other_axes(options) { fails :bad_input(_) }
 
   // Its axes are no reason to refuse any other centring, or R where they fit.
-  claim if options.centring is not :rhombohedral or has_axes_for_r(options, 4.9e-13) {
+  claim if options.centring is not :rhombohedral
+      or has_axes_for_r(options, cell.always_same_within) {
     succeeds == is_searchable(options)
   }
 
@@ -48,7 +47,11 @@ pub fn set_up(options: Options) -> Experiment {
   }
 }
 
-pub spec fn has_axes_for_r(options: Options, tolerance: F64) -> Bool {
+pub spec fn is_r_on_other_axes(options: Options) -> Bool {
+  options.centring is :rhombohedral and not has_axes_for_r(options, cell.never_same_beyond)
+}
+
+spec fn has_axes_for_r(options: Options, tolerance: F64) -> Bool {
   (a, b, c) = options.lengths
   (alpha, beta, gamma) = options.angles
   cell.are_near_hexagonal([a, b, c], [alpha, beta, gamma], tolerance)

@@ -2,13 +2,13 @@
 part of cell
 
 proof fn near_right_angle(angle: Angle) {
-  claim if is_same_angle(angle, 90.0) { (angle - 90.0).abs() <= 5.1e-13 }
-  claim if (angle - 90.0).abs() <= 4.9e-13 { is_same_angle(angle, 90.0) }
+  claim if is_same_angle(angle, 90.0) { (angle - 90.0).abs() <= never_same_beyond }
+  claim if (angle - 90.0).abs() <= always_same_within { is_same_angle(angle, 90.0) }
 }
 
 proof fn near_120_degrees(angle: Angle) {
-  claim if is_same_angle(angle, 120.0) { (angle - 120.0).abs() <= 5.1e-13 }
-  claim if (angle - 120.0).abs() <= 4.9e-13 { is_same_angle(angle, 120.0) }
+  claim if is_same_angle(angle, 120.0) { (angle - 120.0).abs() <= never_same_beyond }
+  claim if (angle - 120.0).abs() <= always_same_within { is_same_angle(angle, 120.0) }
 }
 
 // R's rule is never applied to spacings that were worked out for some other lattice.
