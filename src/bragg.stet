@@ -22,25 +22,22 @@ pub type Doublet { pub readonly alpha1: F64, pub readonly alpha2: F64? }
   // The Kα2 ring is never at a smaller angle than the Kα1 ring.
   claim if @alpha2 is some(angle) { not (angle < @alpha1) }
 
-// Whether its wavelength was given.
-pub fn Beam.has(self, component: Component) -> Bool { component is not :beta or @beta is not none }
-
-pub fn Beam.wavelength(self, component: Component) -> Length {
-  require @has(component)
+// Returns none for Kβ if it wasn't given.
+pub fn Beam.wavelength(self, component: Component) -> Length? {
   claim if component is :alpha1 { result == @alpha1 }
   claim if component is :alpha2 { result == @alpha2 }
   claim if component is :beta { result == @beta }
   claim if component is :unsplit {
-    (result - (2.0 * @alpha1 + @alpha2) / 3.0).abs() <= 1e-14 * @alpha2
+    result is some(mean) and (mean - (2.0 * @alpha1 + @alpha2) / 3.0).abs() <= 1e-14 * @alpha2
   }
 
   // So a family with a ring at any wavelength but Kβ has one for Kα1, and is listed.
-  claim if component is not :beta { result >= @alpha1 }
+  claim if component is not :beta { result is some(length) and length >= @alpha1 }
 
   match component {
     :alpha1 => @alpha1
     :alpha2 => @alpha2
-    :beta => @beta else panic("the beam has Kβ")
+    :beta => @beta
 
     // This is (2 Kα1 + Kα2) / 3, in a form that can't round to below Kα1, where the list ends.
     :unsplit => @alpha1 + (@alpha2 - @alpha1) / 3.0

@@ -39,7 +39,7 @@ pub fn parse(contents: [u8], camera: Camera, beam: Beam) -> List<Reading> {
 
     line_number = index + 1
     (arc, component) = parse_words(words) else fail BadReadings.malformed(line_number)
-    if not beam.has(component) { fail BadReadings.needs_beta(line_number) }
+    if beam.wavelength(component) is none { fail BadReadings.needs_beta(line_number) }
     if not (smallest_arc <= arc <= camera.largest_arc()) {
       fail BadReadings.out_of_range(line_number, camera.largest_arc())
     }

@@ -32,8 +32,6 @@ pub fn Rings.new(families: [Family], camera: Camera, wavelength: Length) -> Ring
   Rings { sorted }
 }
 
-pub fn Rings.empty() -> Rings { Rings { sorted: [] } }
-
 // Returns none if the family has no ring at this wavelength.
 pub fn arc_of(family: Family, camera: Camera, wavelength: Length) -> Arc? {
   claim (result is not none) == has_ring(family, wavelength)

@@ -59,5 +59,6 @@ test "a ring exists only where the sine at its own wavelength is at most one" {
     (bragg.Component.unsplit, "0.82 from 1 0 0"),
     (bragg.Component.alpha2, "none"),
   )
-  expect Rings(families, small_camera, copper.wavelength(component)).described(90.0) == nearest
+  wavelength = copper.wavelength(component) else panic("every beam has Kα")
+  expect Rings(families, small_camera, wavelength).described(90.0) == nearest
 }

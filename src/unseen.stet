@@ -24,13 +24,14 @@ pub fn Unseen.new(
     if hole_radius <= camera.arc(family.doublet.alpha1) <= largest { unseen.push(family) }
   }
 
-  for component in Component.all.filter(component => beam.has(component)) {
+  for component in Component.all {
+    wavelength = beam.wavelength(component) else continue
     arcs = readings
       .filter(reading => reading.component == component)
       .map(reading => reading.arc)
       .sorted()
     unseen.retain(family => {
-      ring = rings.arc_of(family, camera, beam.wavelength(component)) else return true
+      ring = rings.arc_of(family, camera, wavelength) else return true
       not is_any_near(arcs, ring, tolerance)
     })
   }
