@@ -40,12 +40,20 @@ pub fn arc_of(family: Family, camera: Camera, wavelength: Length) -> Arc? {
   camera.arc(try bragg.angle(wavelength, family.spacing))
 }
 
-// The rings that the arc misses by at most the tolerance, either way.
+// Where a measured arc is, as seen from a ring.
+pub type Side = inside | near | outside
+
+// An arc is near a ring that it misses by at most the tolerance, either way.
+pub fn side_of(arc: Arc, ring: Arc, tolerance: Tolerance) -> Side {
+  miss = arc - ring
+  if miss < -tolerance { :inside } else if miss > tolerance { :outside } else { :near }
+}
+
 pub fn Rings.near(self, arc: Arc, tolerance: Tolerance) -> [Ring] {
   claim result.is_empty() == not @has_near(arc, tolerance)
 
-  first = @sorted.partition_point(ring => arc - ring.arc > tolerance)
-  end = @sorted.partition_point(ring => arc - ring.arc >= -tolerance)
+  first = @sorted.partition_point(ring => side_of(arc, ring.arc, tolerance) is :outside)
+  end = @sorted.partition_point(ring => side_of(arc, ring.arc, tolerance) is not :inside)
   @sorted[first..end]
 }
 
@@ -60,13 +68,7 @@ pub fn Rings.nearest(self, arc: Arc) -> Nearest? {
   }
 
   at = try @find_nearest(arc)
-  ring = @sorted[at]
-  var first = at, end = at + 1
-  while first > 0 and share_ring(ring.family, @sorted[first - 1].family) { first -= 1 }
-  while end < @sorted.size and share_ring(ring.family, @sorted[end].family) { end += 1 }
-
-  names = @sorted[first..end].map(sharing => sharing.family.leader)
-  Nearest { miss: arc - ring.arc, names: names.sorted_by(place_in_ring) }
+  Nearest { miss: arc - @sorted[at].arc, names: names_on_ring(@sorted, at) }
 }
 
 // Of two that are equally near, this finds the inner one, whose spacing is wider.
@@ -84,9 +86,18 @@ fn Rings.find_nearest(self, arc: Arc) -> Size? {
   if (arc - @sorted[inner].arc).abs() <= (arc - @sorted[outer].arc).abs() { inner } else { outer }
 }
 
-pub fn share_ring(family: Family, other: Family) -> Bool {
-  (family.spacing - other.spacing).abs() <= same_spacing * family.spacing
+// Names every family that shares the ring at a position, by the largest h, then k, then l. The
+// rings are in order along the film, so those are its neighbours.
+pub fn names_on_ring(sorted: [Ring], at: Size) -> List<Hkl> {
+  family = sorted[at].family
+  var first = at, end = at + 1
+  while first > 0 and share_ring(family, sorted[first - 1].family) { first -= 1 }
+  while end < sorted.size and share_ring(family, sorted[end].family) { end += 1 }
+
+  names = sorted[first..end].map(ring => ring.family.leader)
+  names.sorted_by(name => (-name.h, -name.k, -name.l))
 }
 
-// Families that share a ring go by their names' largest h, then k, then l.
-pub fn place_in_ring(name: Hkl) -> (Int, Int, Int) { (-name.h, -name.k, -name.l) }
+fn share_ring(family: Family, other: Family) -> Bool {
+  (family.spacing - other.spacing).abs() <= same_spacing * family.spacing
+}

@@ -4,7 +4,7 @@ import ./camera { Arc, Camera, hole_radius }
 import ./miller { Hkl }
 import ./pattern { Family }
 import ./readings { Reading }
-import ./rings { Tolerance }
+import ./rings { Ring, Tolerance, side_of }
 
 const max_names = 10
 
@@ -19,9 +19,10 @@ pub fn Unseen.new(
   tolerance: Tolerance,
 ) -> Unseen {
   largest = readings.map(reading => reading.arc).max() else panic("there's at least one reading")
-  var unseen = List<read Family>()
+  var unseen = List<Ring>()
   for family in families {
-    if hole_radius <= camera.arc(family.doublet.alpha1) <= largest { unseen.push(family) }
+    arc = camera.arc(family.doublet.alpha1)
+    if hole_radius <= arc <= largest { unseen.push(Ring { arc, family }) }
   }
 
   for component in Component.all {
@@ -30,8 +31,8 @@ pub fn Unseen.new(
       .filter(reading => reading.component == component)
       .map(reading => reading.arc)
       .sorted()
-    unseen.retain(family => {
-      ring = rings.arc_of(family, camera, wavelength) else return true
+    unseen.retain(listed => {
+      ring = rings.arc_of(listed.family, camera, wavelength) else return true
       not is_any_near(arcs, ring, tolerance)
     })
   }
@@ -40,17 +41,15 @@ pub fn Unseen.new(
 }
 
 fn is_any_near(sorted_arcs: [Arc], ring: Arc, tolerance: Tolerance) -> Bool {
-  first = sorted_arcs.partition_point(arc => arc - ring < -tolerance)
-  first < sorted_arcs.size and sorted_arcs[first] - ring <= tolerance
+  first = sorted_arcs.partition_point(arc => side_of(arc, ring, tolerance) is :inside)
+  first < sorted_arcs.size and side_of(sorted_arcs[first], ring, tolerance) is :near
 }
 
 // A shared ring is put in order whole, since the cut may fall inside it.
-fn first_names(families: [read Family]) -> List<Hkl> {
+fn first_names(unseen: [Ring]) -> List<Hkl> {
   var names = List<Hkl>()
-  while names.size < min(max_names, families.size) {
-    rest = families[names.size..]
-    end = rest.find_where(family => not rings.share_ring(rest[0], family)) else rest.size
-    names.append(rest[..end].map(family => family.leader).sorted_by(rings.place_in_ring))
+  while names.size < min(max_names, unseen.size) {
+    names.append(rings.names_on_ring(unseen[names.size..], 0))
   }
 
   names.truncate(max_names)
