@@ -2,8 +2,7 @@
 import ./cell { Cell, ImpossibleAngles, Length }
 import ./centring { Centring }
 import ./miller { Hkl, hkl }
-import ./pattern { Experiment }
-import ./samples { copper }
+import ./samples { families_of }
 
 // The angles are in millionths of a degree, so that 180° less one is exactly what she would type.
 data Axes { lengths: [Length; 3], angles: [Int; 3] }
@@ -36,7 +35,7 @@ fn Change.of_triple(self, triple: Hkl) -> Hkl {
 fn families(axes: Axes, centring: Centring) -> List<List<Hkl>> {
   [alpha, beta, gamma] = axes.angles
   cell = Cell(axes.lengths, [F64(alpha) / 1e6, F64(beta) / 1e6, F64(gamma) / 1e6])
-  Experiment(cell, centring, copper).families().map(family => family.members)
+  families_of(cell, centring).map(family => family.members)
 }
 
 fn in_order(groups: [List<Hkl>]) -> List<List<Text>> {

@@ -1,9 +1,7 @@
 import ./cell { Cell }
 import ./centring { Centring }
 import ./readings
-import ./samples { unfiltered_copper }
-
-const small_camera = Camera { radius: 28.65 }
+import ./samples { cube, small_camera, unfiltered_copper }
 
 fn compared(unit_cell: Cell, centring: Centring, measured: Str) -> Comparison {
   experiment = Experiment(unit_cell, centring, unfiltered_copper)
@@ -13,7 +11,7 @@ fn compared(unit_cell: Cell, centring: Centring, measured: Str) -> Comparison {
 }
 
 fn aluminium(centring: Centring, measured: Str) -> Comparison {
-  compared(Cell([4.0495, 4.0495, 4.0495], [90.0, 90.0, 90.0]), centring, measured)
+  compared(cube(4.0495), centring, measured)
 }
 
 fn Row.described(self) -> Text {
@@ -61,7 +59,7 @@ test "Kβ reaches families that are past the end of the list" {
 }
 
 test "so a cell with an empty list may index a Kβ reading" {
-  rows = compared(Cell([0.75, 0.75, 0.75], [90.0, 90.0, 90.0]), :primitive, "68.15 b\n68.15").rows
+  rows = compared(cube(0.75), :primitive, "68.15 b\n68.15").rows
   expect rows.map(row => row.described()) == ["indexed, 1 near, -0.00 from 1 0 0", "unexplained"]
 }
 
@@ -74,7 +72,7 @@ test "a forbidden reading's families are P's, and an indexed one's are the centr
 }
 
 test "a cell with no allowed rings has no nearest, unless P's is near" {
-  rows = compared(Cell([1.0, 1.0, 1.0], [90.0, 90.0, 90.0]), :body, "50.46\n30").rows
+  rows = compared(cube(1.0), :body, "50.46\n30").rows
   expect rows.map(row => row.described()) == ["forbidden, 0 near, 0.02 from 1 0 0", "unexplained"]
 }
 

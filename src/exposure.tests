@@ -1,13 +1,6 @@
-import ./cell { Cell, Length }
-import ./centring { Centring }
-import ./pattern { Experiment }
-import ./samples { copper }
+import ./samples { copper, cube, families_of }
 
 const large = Camera { radius: 57.3 }
-
-fn cubic(edge: Length, centring: Centring) -> List<Family> {
-  Experiment(Cell([edge, edge, edge], [90.0, 90.0, 90.0]), centring, copper).families()
-}
 
 // The exposure at a family's Kα1 ring, halfway between its rings, and at its Kα2 ring.
 fn across(exposure: Exposure, camera: Camera, family: Family) -> [F64; 3] {
@@ -17,7 +10,7 @@ fn across(exposure: Exposure, camera: Camera, family: Family) -> [F64; 3] {
 }
 
 test "a doublet is one line at a low angle, and two at a high one" {
-  families = cubic(4.05, :all_faces)
+  families = families_of(cube(4.05), :all_faces)
   exposure = Exposure(large, families)
   [alpha1, between, alpha2] = across(exposure, large, families[0])
   expect between > alpha2 and between > 0.9 * alpha1
@@ -28,7 +21,7 @@ test "a doublet is one line at a low angle, and two at a high one" {
 
 test "rings that stand apart are exposed in proportion to their multiplicities" {
   camera = Camera { radius: 500.0 }
-  families = cubic(3.16, :body)
+  families = families_of(cube(3.16), :body)
   exposure = Exposure(camera, families)
   for family in families {
     [alpha1, _, alpha2] = across(exposure, camera, family)
@@ -39,14 +32,14 @@ test "rings that stand apart are exposed in proportion to their multiplicities" 
 
 test "families with one spacing add up" {
   // 333 and 511 make 32 together, and 422 has 24.
-  families = cubic(4.05, :all_faces)
+  families = families_of(cube(4.05), :all_faces)
   exposure = Exposure(large, families)
   expect "{families[8].leader}" == "4 2 2"
   expect across(exposure, large, families[8])[0].is_near(24.0 / 32.0, 1e-6)
 }
 
 test "a Kα2 ring whose sine is above one leaves no mark" {
-  families = cubic(0.772, :primitive)
+  families = families_of(cube(0.772), :primitive)
   exposure = Exposure(large, families)
   ring = large.arc(families[0].doublet.alpha1)
   expect families.size == 1 and exposure.at(ring) == 1.0
@@ -56,6 +49,7 @@ test "a Kα2 ring whose sine is above one leaves no mark" {
 }
 
 test "a ring at 90 degrees is on the film, and no rings leave it blank" {
-  expect Exposure(large, cubic(copper.alpha1 / 2.0, :primitive)).at(large.arc(pi / 2.0)) == 1.0
+  expect Exposure(large, families_of(cube(copper.alpha1 / 2.0), :primitive)).at(large.arc(pi / 2.0))
+    == 1.0
   expect Exposure(large, []).levels.all(level => level == 0.0)
 }

@@ -2,9 +2,7 @@ import math { pi }
 import ./cell { Cell }
 import ./centring { Centring }
 import ./film_check { expect_film }
-import ./pattern { Experiment }
-import ./samples { Shape, copper }
-import ./textbook { Setup }
+import ./samples { Shape, copper, cube, families_of, setup_of }
 
 // Tungsten's lines have these values of h² + k² + l², and these multiplicities.
 const tungsten_edge = 3.165
@@ -15,12 +13,14 @@ const clear = 205
 
 data Picture { width: Int, pixels: List<u8> }
 
-fn tungsten_film(camera: Camera) -> Picture {
-  cell = Cell([tungsten_edge, tungsten_edge, tungsten_edge], [90.0, 90.0, 90.0])
-  exposure = Exposure(camera, Experiment(cell, :body, copper).families())
+fn ppm_of(cell: Cell, centring: Centring, camera: Camera) -> List<u8> {
   var bytes = List<u8>()
-  write_ppm(camera, exposure, piece => bytes.extend(piece))
+  write_ppm(camera, Exposure(camera, families_of(cell, centring)), piece => bytes.extend(piece))
+  bytes
+}
 
+fn tungsten_film(camera: Camera) -> Picture {
+  bytes = ppm_of(cube(tungsten_edge), :body, camera)
   width = (20.0 * pi * camera.radius).to_int() else panic("it's finite")
   pixels = bytes.strip_prefix("P6\n{width} 350\n255\n") else panic("the header is wrong")
   expect pixels.size == width * 350 * 3
@@ -86,21 +86,6 @@ test "a greater multiplicity is darker, and high angles show two rings with Kα2
   }
 }
 
-fn expect_as_in_textbook(shape: Shape, centring: Centring, camera: Camera) {
-  exposure = Exposure(camera, Experiment(shape.cell(), centring, copper).families())
-  var bytes = List<u8>()
-  write_ppm(camera, exposure, piece => bytes.extend(piece))
-
-  [a, b, c] = shape.lengths
-  [alpha, beta, gamma] = shape.angles
-  expect_film(bytes, Setup {
-    lengths: [a, b, c],
-    angles: [alpha, beta, gamma],
-    centring: centring.letter,
-    radius: camera.radius,
-  })
-}
-
 test "each shape's film has the textbook's rings and no others, in cameras of many sizes" {
   (shape, centring, radius) = each(
     (Shape.cubic, Centring.all_faces, 1.0),
@@ -112,5 +97,6 @@ test "each shape's film has the textbook's rings and no others, in cameras of ma
     (:monoclinic, :c_face, 35.0),
     (:triclinic, :b_face, 12.7),
   )
-  expect_as_in_textbook(shape, centring, Camera { radius })
+  cell = shape.cell()
+  expect_film(ppm_of(cell, centring, Camera { radius }), setup_of(cell, centring, radius))
 }

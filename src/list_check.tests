@@ -3,15 +3,14 @@ import ./miller { Hkl }
 import ./textbook { Setup, two_theta }
 
 // A family as it's printed. `columns` are the ones after its name.
-data Entry { name: Hkl, columns: List<Text>, triples: List<Hkl> }
+pub data Entry { name: Hkl, columns: List<Text>, triples: List<Hkl> }
 
 pub fn expect_list(printed: Str, setup: Setup) {
-  parts = printed.split('{').list()
-  entries = parts[1..].map(part => read_entry(part))
+  entries = read_entries(printed)
   expected = setup.reflections()
   [a, b, c] = setup.lengths
   [alpha, beta, gamma] = setup.angles
-  expect parts[0].lines().first_items(4) == [
+  expect printed.lines().first_items(4) == [
     "Cell    a = {a}, b = {b}, c = {c} Å; α = {alpha}°, β = {beta}°, γ = {gamma}°; centring {setup.centring}",
     "Beam    Kα1 = {setup.ka1} Å, Kα2 = {setup.ka2} Å",
     "Camera  radius {setup.radius} mm",
@@ -25,8 +24,8 @@ pub fn expect_list(printed: Str, setup: Setup) {
   for entry in entries { expect_entry(entry, setup) }
 }
 
-pub fn read_names(printed: Str) -> List<Hkl> {
-  printed.split('{').list()[1..].map(part => read_entry(part).name)
+pub fn read_entries(printed: Str) -> List<Entry> {
+  printed.split('{').list()[1..].map(part => read_entry(part))
 }
 
 // The row has to be right for every triple under it, and not only for the one that names it.

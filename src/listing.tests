@@ -1,4 +1,5 @@
 import ./centring { Centring }
+import ./list_check { read_entries }
 import ./samples { Shape, copper }
 
 fn printed(shape: Shape, centring: Centring) -> Text {
@@ -10,16 +11,12 @@ fn printed(shape: Shape, centring: Centring) -> Text {
 
 test "each printed multiplicity counts the different triples printed under it" {
   text = printed(each(Shape.all), each(Centring.all))
-  var seen = Set<Text>(), families = 0
-  for family in text.split('{').list()[1..] {
-    (head, some(below)) = family.cut('\n') else panic("a row ends its line")
-    triples = below.split('(').list()[1..].map(triple => "{triple.trim()}")
-    expect head.words().last()?.to_int() == triples.size
-    expect not triples.any(triple => seen.has(triple))
-    expect Set.of(triples).size == triples.size
-    seen.extend(triples)
-    families += 1
+  entries = read_entries(text)
+  for family in entries {
+    expect family.columns.last()?.to_int() == family.triples.size
   }
 
-  expect text.contains("Found   {seen.size} reflections in {families} families\n")
+  triples = entries.flat_map(family => family.triples)
+  expect Set.of(triples).size == triples.size
+  expect text.contains("Found   {triples.size} reflections in {entries.size} families\n")
 }

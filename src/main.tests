@@ -5,9 +5,9 @@ import server/scenarios {
 import ./centring { Centring }
 import ./comparison_check { Model, Names, draw_readings }
 import ./film_check { expect_film }
-import ./list_check { expect_list, read_names }
+import ./list_check { expect_list, read_entries }
 import ./miller { Hkl }
-import ./samples { Shape }
+import ./samples { Shape, setup_of }
 import ./textbook { Setup }
 
 fn with_tool(scene: fn()) { scenarios.run(main, autostart: false, scene) }
@@ -32,7 +32,7 @@ fn options_for(setup: Setup) -> Text {
 }
 
 // Runs the command, which has to succeed, and compares what it makes with the textbook.
-fn expect_as_in_textbook(setup: Setup) {
+fn expect_textbook_run(setup: Setup) {
   result = run_command("{options_for(setup)} -o film.ppm")
   expect result.exit_code == 0 and result.stderr == ""
   expect_list(result.stdout, setup)
@@ -43,33 +43,23 @@ fn expect_as_in_textbook(setup: Setup) {
 test "each centring of a triclinic cell but R is as in the textbook" with scenarios {
   (centring, radius) = each(("P", 4.0), ("A", 4.5), ("B", 5.0), ("C", 5.5), ("I", 6.0), ("F", 6.5))
   setup = Setup { lengths: [1.7, 2.1, 2.6], angles: [77.0, 98.5, 107.3], centring, radius }
-  with_tool(() => expect_as_in_textbook(setup))
+  with_tool(() => expect_textbook_run(setup))
 }
 
 test "so is R on hexagonal axes, with angles that are right to twelve places" with scenarios {
   angles = each([90.0, 90.0, 120.0], [90.00000000000001, 89.9999999999996, 120.0000000000004])
   setup = Setup { lengths: [2.6, 2.6, 5.9], angles, centring: "R", radius: 7.0 }
-  with_tool(() => expect_as_in_textbook(setup))
+  with_tool(() => expect_textbook_run(setup))
 }
 
 test "each shape of cell is as in the textbook, in chromium radiation" with scenarios {
-  shape = each(Shape.all)
-  [a, b, c] = shape.lengths
-  [alpha, beta, gamma] = shape.angles
-  setup = Setup {
-    lengths: [a, b, c],
-    angles: [alpha, beta, gamma],
-    ka1: 2.2897,
-    ka2: 2.293606,
-    radius: 4.2,
-  }
-
-  with_tool(() => expect_as_in_textbook(setup))
+  setup = Setup { ..setup_of(each(Shape.all).cell()), ka1: 2.2897, ka2: 2.293606, radius: 4.2 }
+  with_tool(() => expect_textbook_run(setup))
 }
 
 test "so is a cell with a ring for Kα1 that Kα2 lacks, in a real camera" with scenarios {
   setup = Setup { lengths: [1.543, 1.1, 0.9], angles: [90.0, 90.0, 90.0], radius: 35.0 }
-  with_tool(() => expect_as_in_textbook(setup))
+  with_tool(() => expect_textbook_run(setup))
 }
 
 test "the list has each family's spacing, angles, multiplicity and triples" with scenarios {
@@ -96,7 +86,7 @@ test "the list has each family's spacing, angles, multiplicity and triples" with
 test "a cell with no rings gives a blank film, which replaces the last one" with scenarios {
   with_tool(() => {
     expect run_iron("--radius 5").exit_code == 0
-    expect_as_in_textbook(Setup { lengths: [0.5, 0.6, 0.7], angles: [90.0; 3], radius: 4.0 })
+    expect_textbook_run(Setup { lengths: [0.5, 0.6, 0.7], angles: [90.0; 3], radius: 4.0 })
   })
 }
 
@@ -662,7 +652,9 @@ test "a b reading changes neither the film nor another reading's row" with scena
   })
 }
 
-fn listed_names(setup: Setup) -> List<Hkl> { read_names(run_iron(options_for(setup)).stdout) }
+fn listed_names(setup: Setup) -> List<Hkl> {
+  read_entries(run_iron(options_for(setup)).stdout).map(entry => entry.name)
+}
 
 // Compares films of random readings, at a fine tolerance and a coarse one.
 fn expect_as_in_model(setup: Setup, seed: Int) {
@@ -697,20 +689,9 @@ test "so are films with Kβ lines" with scenarios {
 fn compare_each_with_model(kb: F64?) {
   (shape, centring) = (each(Shape.all), each(Centring.all))
   if centring is :rhombohedral and shape is not :hexagonal { return }
-  [a, b, c] = shape.lengths
-  [alpha, beta, gamma] = shape.angles
 
   // This doublet is wide, so that many families have a ring at only one or two wavelengths.
-  setup = Setup {
-    lengths: [a, b, c],
-    angles: [alpha, beta, gamma],
-    centring: centring.letter,
-    ka1: 2.2897,
-    ka2: 2.4,
-    kb,
-    radius: 2.5,
-  }
-
+  setup = Setup { ..setup_of(shape.cell(), centring), ka1: 2.2897, ka2: 2.4, kb, radius: 2.5 }
   with_tool(() => expect_as_in_model(setup, 7 * Int(shape) + Int(centring)))
 }
 

@@ -1,12 +1,10 @@
 import ./cell { Length }
-import ./samples { Shape, copper }
+import ./samples { Shape, copper, cube, families_of, setup_of }
 import ./textbook
-
-fn cube(edge: Length) -> Cell { Cell([edge, edge, edge], [90.0, 90.0, 90.0]) }
 
 // The first families, each with its multiplicity.
 fn first_lines(cell: Cell, centring: Centring, count: Size) -> Text {
-  families = Experiment(cell, centring, copper).families()
+  families = families_of(cell, centring)
   families.first_items(count).map(family => "{family.leader}: {family.multiplicity()}").join(", ")
 }
 
@@ -36,37 +34,33 @@ test "a rhombohedral cell has them too with an axis reversed, though its angles 
 }
 
 test "333 and 511 share a ring, but are two families" {
-  families = Experiment(cube(4.05), :all_faces, copper).families()
+  families = families_of(cube(4.05), :all_faces)
   sharing = families.filter(family => family.spacing.is_near(4.05 / 27.0.sqrt(), 1e-9))
   expect sharing.map(family => family.multiplicity()).sorted() == [8, 24]
 }
 
 test "a family whose sine is exactly one is listed whole, with no Kα2 ring" {
   // The cube's 300 and 221 are both at the limit.
-  families = Experiment(cube(1.5 * copper.alpha1), :primitive, copper).families()
+  families = families_of(cube(1.5 * copper.alpha1), :primitive)
   expect families.last_items(2).sum(family => family.multiplicity()) == 30
   expect families.last_items(2).all(family => family.doublet.alpha2 is none)
 }
 
 test "a cell that's too small has no rings, and one that's too large is refused" {
-  expect Experiment(cube(0.77), :primitive, copper).families().is_empty()
+  expect families_of(cube(0.77), :primitive).is_empty()
   expect Experiment(cube(100.0), :primitive, copper) succeeds
   expect Experiment(cube(each(110.0, 1e6)), :primitive, copper) fails TooManyReflections {}
 }
 
 // Tries many more triples than could give a ring.
-fn expect_as_in_textbook(lengths: [Length; 3], angles: [cell.Angle; 3], centring: Centring) {
-  [a, b, c] = lengths
-  [alpha, beta, gamma] = angles
-  spacing_of = Map.of(
-    small_triples(),
-    triple => (triple, textbook.spacing([a, b, c], [alpha, beta, gamma], triple)),
-  )
+fn expect_textbook_families(unit_cell: Cell, centring: Centring) {
+  setup = setup_of(unit_cell)
+  spacing_of = Map.of(small_triples(), triple => (triple, setup.spacing(triple)))
   expected = spacing_of.keys().filter(triple => {
     textbook.is_allowed(centring.letter, triple) and 2.0 * spacing_of[triple] >= copper.alpha1
   })
 
-  families = Experiment(Cell(lengths, angles), centring, copper).families()
+  families = families_of(unit_cell, centring)
   listed = families.flat_map(family => family.members)
   expect Set.of(listed) == Set.of(expected)
   expect listed.size == expected.size
@@ -94,8 +88,7 @@ fn small_triples() -> List<Hkl> {
 }
 
 test "each shape and centring lists just the textbook's reflections" {
-  shape = each(Shape.all)
-  expect_as_in_textbook(shape.lengths, shape.angles, each(Centring.all))
+  expect_textbook_families(each(Shape.all).cell(), each(Centring.all))
 }
 
 // With so few choices, edges and angles are often equal, in every position.
@@ -118,14 +111,16 @@ test "so do cells in unusual settings" (
   corners: [Corner; 3],
   centring: Centring,
 ) {
-  expect_as_in_textbook(
+  unit_cell = Cell(
     [edges[0].length, edges[1].length, edges[2].length],
     [corners[0].angle, corners[1].angle, corners[2].angle],
-    centring,
   ) catch cell.ImpossibleAngles {} {
     angles = corners.map(corner => corner.angle).sorted()
     expect angles.sum() == 360.0 or angles[2] == angles[0] + angles[1]
+    return
   }
+
+  expect_textbook_families(unit_cell, centring)
 }
 
 // These have indices in the hundreds, or spacings far below their edges.
@@ -137,10 +132,8 @@ test "so do long cells and nearly flat ones" {
     ([9.0, 9.0, 9.0], [119.99, 119.99, 119.99]),
     ([9.0, 9.0, 4.0], [90.0, 90.0, 0.5]),
   )
-  [a, b, c] = lengths
-  [alpha, beta, gamma] = angles
-  setup = textbook.Setup { lengths: [a, b, c], angles: [alpha, beta, gamma], radius: 1.0 }
-  families = Experiment(Cell(lengths, angles), :primitive, copper).families()
+  unit_cell = Cell(lengths, angles)
+  (setup, families) = (setup_of(unit_cell), families_of(unit_cell))
   expect Set.of(families.flat_map(family => family.members)) == Set.of(setup.reflections())
   for family in families {
     expect family.members.all(triple => (setup.spacing(triple) / family.spacing).is_near(1.0, 1e-9))

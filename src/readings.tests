@@ -1,6 +1,4 @@
-import ./samples { copper, unfiltered_copper }
-
-const small_camera = Camera { radius: 28.65 }
+import ./samples { copper, small_camera, unfiltered_copper }
 
 fn parsed(contents: [u8]) -> Text {
   readings = parse(contents, small_camera, unfiltered_copper)

@@ -1,9 +1,34 @@
-// A beam, and a cell of each shape, for the tests of several modules.
+// Beams, a camera and cells, for the tests of several modules.
 import ./bragg { Beam }
+import ./camera { Camera }
 import ./cell { Angle, Cell, Length }
+import ./centring { Centring }
+import ./pattern { Experiment, Family }
+import ./textbook { Setup }
 
 pub const copper = Beam { alpha1: 1.540562, alpha2: 1.54439 }
 pub const unfiltered_copper = Beam { ..copper, beta: 1.392218 }
+
+// A degree of θ is a millimetre of its film, or very nearly.
+pub const small_camera = Camera { radius: 28.65 }
+
+pub fn right_angled(lengths: [Length; 3]) -> Cell {
+  Cell(lengths, [90.0, 90.0, 90.0]) catch _ { panic("right angles make a cell") }
+}
+
+pub fn cube(edge: Length) -> Cell { right_angled([edge, edge, edge]) }
+
+// The cell's list, in copper radiation.
+pub fn families_of(cell: Cell, centring: Centring = :primitive) -> List<Family> {
+  Experiment(cell, centring, copper).families()
+}
+
+// The same cell, for the textbook's formulas.
+pub fn setup_of(cell: Cell, centring: Centring = :primitive, radius: F64 = 28.65) -> Setup {
+  [a, b, c] = cell.lengths
+  [alpha, beta, gamma] = cell.angles
+  Setup { lengths: [a, b, c], angles: [alpha, beta, gamma], centring: centring.letter, radius }
+}
 
 pub table Shape | lengths: [Length; 3] | angles: [Angle; 3] {
   cubic         | [4.1, 4.1, 4.1]      | [90.0, 90.0, 90.0]
