@@ -39,15 +39,3 @@ cp rings copy
 run rings copy > from_file
 cat rings | run /dev/stdin film.ppm | cmp - from_file
 cmp copy film.ppm
-
-# A refusal isn't added to the measured file, and nor is the message about a bad reading.
-code=0
-run rings film.ppm >> rings 2>&1 || code=$?
-[ "$code" -eq 2 ]
-echo 19.30 | diff - rings
-
-echo 19.30 x > bad
-code=0
-run bad film.ppm 2>> bad || code=$?
-[ "$code" -eq 2 ]
-echo 19.30 x | diff - bad

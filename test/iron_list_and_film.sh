@@ -1,5 +1,5 @@
 #!/bin/sh
-# Runs the built program, $PROGRAM, on α-iron in copper radiation. It starts in an empty folder.
+# The built program, $PROGRAM, gives α-iron's list and film in copper radiation.
 set -eu
 
 "$PROGRAM" --lengths 2.8665 2.8665 2.8665 --angles 90 90 90 --centring I \
