@@ -1,11 +1,11 @@
 fn miscounted(line: Str) -> Text? { miscounted_option(line.words().map(word => "{word}")) }
 
-test "a value that's joined to its option counts" {
+test "a value that's joined to its option counts toward the three" {
   expect miscounted("--lengths=4.0495 --angles 90 90 90") == "--lengths"
   expect miscounted("--lengths=4 4 4") is none
 }
 
-test "so does one that isn't a number, which std/cli reports" {
+test "a value that isn't a number counts toward the three, and is left for std/cli to report" {
   expect miscounted("--lengths 4 four - --angles 90 90 90") is none
 }
 

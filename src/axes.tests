@@ -63,7 +63,7 @@ test "naming or pointing the axes another way changes no family" {
 type Whole = Int where 1 <= it <= 179
 type Millionths = Int where 0 <= it <= 999_999
 
-test "nor does it when the angles have decimals, however they round" (
+test "renaming the axes changes no family when the angles have decimals" (
   whole: [Whole; 2],
   decimals: [Millionths; 2],
 ) {

@@ -58,7 +58,7 @@ test "Kβ reaches families that are past the end of the list" {
   expect aluminium(:all_faces, "19.25\n76.5 b").letters() == "P A B C F"
 }
 
-test "so a cell with an empty list may index a Kβ reading" {
+test "a cell with an empty list may index a Kβ reading" {
   rows = compared(cube(0.75), :primitive, "68.15 b\n68.15").rows
   expect rows.map(row => row.described()) == ["indexed, 1 near, -0.00 from 1 0 0", "unexplained"]
 }

@@ -30,7 +30,7 @@ test "rings that stand apart are exposed in proportion to their multiplicities" 
   }
 }
 
-test "families with one spacing add up" {
+test "the exposures of families with one spacing add up" {
   // 333 and 511 make 32 together, and 422 has 24.
   families = families_of(cube(4.05), :all_faces)
   exposure = Exposure(large, families)

@@ -46,7 +46,7 @@ test "each centring of a triclinic cell but R is as in the textbook" with scenar
   with_tool(() => expect_textbook_run(setup))
 }
 
-test "so is R on hexagonal axes, with angles that are right to twelve places" with scenarios {
+test "R is as in the textbook if its angles are hexagonal to twelve places" with scenarios {
   angles = each([90.0, 90.0, 120.0], [90.00000000000001, 89.9999999999996, 120.0000000000004])
   setup = Setup { lengths: [2.6, 2.6, 5.9], angles, centring: "R", radius: 7.0 }
   with_tool(() => expect_textbook_run(setup))
@@ -57,7 +57,7 @@ test "each shape of cell is as in the textbook, in chromium radiation" with scen
   with_tool(() => expect_textbook_run(setup))
 }
 
-test "so is a cell with a ring for Kα1 that Kα2 lacks, in a real camera" with scenarios {
+test "a ring that only Kα1 has is as in the textbook, in a real camera" with scenarios {
   setup = Setup { lengths: [1.543, 1.1, 0.9], angles: [90.0, 90.0, 90.0], radius: 35.0 }
   with_tool(() => expect_textbook_run(setup))
 }
@@ -169,7 +169,7 @@ test "R on any but hexagonal axes is refused, and --out is left alone" with scen
   })
 }
 
-test "the other centrings are accepted on those axes" with scenarios {
+test "the other centrings are accepted on axes where R is refused" with scenarios {
   changes = "{unfit_for_r()} --centring {each("P", "A", "B", "C", "I", "F")}"
   with_tool(() => {
     result = run_iron("{changes} --radius 1")
@@ -179,7 +179,7 @@ test "the other centrings are accepted on those axes" with scenarios {
 
 const chromium = "--ka1 2.2897 --ka2 2.293606"
 
-test "R on hexagonal axes is listed, even with γ as a fitting program prints it" with scenarios {
+test "mercury is listed as R, even with γ as a fitting program prints it" with scenarios {
   gamma = each("120", "120.00000000000001")
   expected = """
     Cell    a = 3.4646, b = 3.4646, c = 6.677 Å; α = 90°, β = 90°, γ = {gamma}°; centring R
@@ -215,7 +215,7 @@ test "R on hexagonal axes is listed, even with γ as a fitting program prints it
   })
 }
 
-test "that lattice on its rhombohedral axes, given as P, has the same families" with scenarios {
+test "mercury as P on rhombohedral axes has the families that it has as R" with scenarios {
   expected = """
     Cell    a = 2.9925, b = 2.9925, c = 2.9925 Å; α = 70.743°, β = 70.743°, γ = 70.743°; centring P
     Beam    Kα1 = 2.2897 Å, Kα2 = 2.293606 Å
@@ -368,7 +368,7 @@ test "aluminium's film is indexed as F" with scenarios {
   })
 }
 
-test "as I, two of its rings are forbidden" with scenarios {
+test "aluminium given as I has two forbidden readings" with scenarios {
   changes = "--lengths 4.0495 4.0495 4.0495 --centring I"
   measured = "19.30\n22.38\n32.60\n39.15\n41.25\n"
   expected = """
@@ -541,7 +541,7 @@ test "aluminium's Kβ lines are indexed, and F fits" with scenarios {
   })
 }
 
-test "a mark decides the wavelength, rightly or wrongly" with scenarios {
+test "a reading's mark decides its wavelength, rightly or wrongly" with scenarios {
   changes = "--ka1 1.788965 --ka2 1.79285 --kb 1.62079 --radius 57.3"
   measured = "47.10 b\r\n32.80 b\r\n52.40\r\n52.40 b\r\n47.10\r\n77.25 a1\r\n"
   expected = """
@@ -679,7 +679,7 @@ test "each shape and centring is compared as the slow model does it" with scenar
   compare_each_with_model(kb: none)
 }
 
-test "so are films with Kβ lines" with scenarios {
+test "films with Kβ lines are compared as the slow model does it" with scenarios {
   set_time_limit(120s)
 
   // About half of the families that this reaches aren't listed.
@@ -707,7 +707,7 @@ test "a second --measured is refused, and both files are kept" with scenarios {
   })
 }
 
-test "so is any option that's given twice, even with the same value" with scenarios {
+test "any option that's given twice is refused, even with the same value" with scenarios {
   once = "{iron} --measured rings.txt --kb 1.392218 --tolerance 0.05"
   (again, name) = each(
     ("--lengths 2.8665 2.8665 2.8665", "--lengths"),
@@ -784,7 +784,7 @@ test "too few or too many lengths or angles get a message about that" with scena
   })
 }
 
-test "they get it exactly when there aren't three, wherever the option is" with scenarios {
+test "a wrong count of lengths or angles is reported, wherever the option is" with scenarios {
   (name, other) = each(("--lengths", "--angles 90 90 90"), ("--angles", "--lengths 3 3 3"))
   (count, value) = (each(0..=5), each("60", "-60", "-.6e2"))
   var options: List<Text> = [other, "--centring P", "-o film.ppm", "--ka1=99 --ka2=99 --radius=1"]

@@ -21,14 +21,14 @@ test "multiplicities are the textbook's" {
     == "0 0 3: 2, 1 0 1: 6, 0 1 2: 6, 1 0 4: 6, 1 1 0: 6"
 }
 
-test "a hexagonal cell has them too with γ = 60°, or with b as its sixfold axis" {
+test "hexagonal multiplicities hold with γ = 60°, or with b as the sixfold axis" {
   expect first_lines(Cell([3.2, 3.2, 5.3], [90.0, 90.0, 60.0]), :primitive, 4)
     == "0 0 1: 2, 1 1 0: 6, 0 0 2: 2, 1 1 1: 12"
   expect first_lines(Cell([3.2, 5.3, 3.2], [90.0, 120.0, 90.0]), :primitive, 4)
     == "0 1 0: 2, 1 0 0: 6, 0 2 0: 2, 1 1 0: 12"
 }
 
-test "a rhombohedral cell has them too with an axis reversed, though its angles aren't whole" {
+test "rhombohedral multiplicities hold with an axis reversed, though the angles aren't whole" {
   siderite = Cell([5.8, 5.8, 5.8], [47.7, 132.3, 132.3])
   expect first_lines(siderite, :primitive, 3) == "-1 1 1: 2, 1 0 0: 6, 0 1 1: 6"
 }
@@ -106,7 +106,7 @@ table Corner | angle: cell.Angle {
   wide       | 120.0
 }
 
-test "so do cells in unusual settings" (
+test "cells in unusual settings list just the textbook's reflections" (
   edges: [Edge; 3],
   corners: [Corner; 3],
   centring: Centring,
@@ -124,7 +124,7 @@ test "so do cells in unusual settings" (
 }
 
 // These have indices in the hundreds, or spacings far below their edges.
-test "so do long cells and nearly flat ones" {
+test "long cells and nearly flat ones list just the textbook's reflections" {
   (lengths, angles): ([Length; 3], [cell.Angle; 3]) = each(
     ([400.0, 1.1, 0.9], [80.0, 100.0, 65.0]),
     ([0.9, 400.0, 1.1], [90.0, 90.0, 90.0]),

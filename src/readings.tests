@@ -9,11 +9,11 @@ test "readings keep the file's order, and may repeat" {
   expect parsed("68.70 a1\n19.3\n69.10 a2\n19.3") == "68.7 a1, 19.3 mean, 69.1 a2, 19.3 mean"
 }
 
-test "blank lines, comments, tabs and Windows line ends are fine" {
+test "a measured file may have blank lines, comments, tabs and Windows line ends" {
   expect parsed("# wire\r\n\r\n \t\r\n\t88.05\ta1\t\r\n28.5#a2 # 3\r\n") == "88.05 a1, 28.5 mean"
 }
 
-test "so are a byte-order mark, and a comment that isn't UTF-8" {
+test "a measured file may have a byte-order mark, and a comment that isn't UTF-8" {
   expect parsed("\u{feff}19.3\n") == "19.3 mean"
   expect parsed(concat(["19.3 # 2.33 ", [u8(0xc5)], "\n22.4 a1"])) == "19.3 mean, 22.4 a1"
 }
@@ -29,7 +29,7 @@ test "a reading may be marked b, in lower case and with no other mark" {
   expect parsed(each("17.3 B", "17.3b", "17.3 b1", "17.3 a1 b", "b")) fails BadReadings.malformed(1)
 }
 
-test "that needs a beam with Kβ" {
+test "a reading that's marked b is refused unless the beam has Kβ" {
   expect parse("19.25 # b\n\n17.30 b", small_camera, copper) fails BadReadings.needs_beta(3)
 }
 

@@ -14,7 +14,7 @@ test "a family is unseen if it's near no reading, up to the largest" {
   expect unseen_in(cube(4.0), "11.1") == "0: "
 }
 
-test "a ring inside the exit hole isn't missed" {
+test "a ring inside the exit hole doesn't count as unseen" {
   // The rings are at 1.47, 2.94 and 4.42 mm.
   expect unseen_in(right_angled([30.0, 0.5, 0.5]), "5") == "2: 2 0 0, 3 0 0"
 }
@@ -31,7 +31,7 @@ test "a Kβ reading sees a family too, and may be the largest" {
   expect unseen_in(cube(4.0), "10.0\n15.85 b") == "2: 1 0 0, 1 1 0"
 }
 
-test "ten are named, and a shared ring is put in order before the cut" {
+test "ten unseen families are named, and a shared ring is put in order before the cut" {
   // Here h00 shares its ring with 0 2h 0. The first reading is 010, so the cut is after 2 2 0,
   // whose ring 1 4 0 shares.
   expect unseen_in(right_angled([4.0, 8.0, 0.5]), "5.53\n26")
