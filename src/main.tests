@@ -3,6 +3,7 @@ import server/scenarios {
   CommandResult, read_file, read_file_bytes, run_command, set_disk_fault, write_file,
 }
 import ./centring { Centring }
+import ./command { Command, aluminium, iron, mercury }
 import ./comparison_check { Model, Names, draw_readings }
 import ./film_check { expect_film }
 import ./list_check { expect_list, read_entries }
@@ -12,28 +13,9 @@ import ./textbook { Setup }
 
 fn with_tool(scene: fn()) { scenarios.run(main, autostart: false, scene) }
 
-const iron = "--lengths 2.8665 2.8665 2.8665 --angles 90 90 90 --centring I --ka1 1.540562 --ka2 1.54439 --radius 28.65 --out film.ppm"
-
-// Runs the command for α-iron in copper radiation, with some of its options replaced. Each is
-// passed once, with its last value.
-fn run_iron(changes: Str) -> CommandResult {
-  var by_name = Map<Text, Text>()
-  for option in "{iron} {changes}".split_text("--")[1..] {
-    by_name[option.cut(' ').0] = "--{option}"
-  }
-
-  run_command(by_name.values().join(" "))
-}
-
-fn options_for(setup: Setup) -> Text {
-  [a, b, c] = setup.lengths
-  [alpha, beta, gamma] = setup.angles
-  "--lengths {a} {b} {c} --angles {alpha} {beta} {gamma} --centring {setup.centring} --ka1 {setup.ka1} --ka2 {setup.ka2} --radius {setup.radius}"
-}
-
 // Runs the command, which has to succeed, and compares what it makes with the textbook.
 fn expect_textbook_run(setup: Setup) {
-  result = run_command("{options_for(setup)} -o film.ppm")
+  result = run_command(Command { ..Command.of_setup(setup), out: none }.line() + " -o film.ppm")
   expect result.exit_code == 0 and result.stderr == ""
   expect_list(result.stdout, setup)
   expect_film(read_file_bytes("film.ppm") else panic("no film was saved"), setup)
@@ -78,106 +60,117 @@ test "the list has each family's spacing, angles, multiplicity and triples" with
 
     """
   with_tool(() => {
-    expect run_iron("--lengths 2 2 2 --centring f --ka1 2 --ka2 2.01")
+    expect Command { lengths: "2 2 2", centring: "f", ka1: "2", ka2: "2.01" }.run()
       == CommandResult { stdout: expected }
   })
 }
 
 test "a cell with no rings gives a blank film, which replaces the last one" with scenarios {
   with_tool(() => {
-    expect run_iron("--radius 5").exit_code == 0
+    expect Command { ..iron, radius: "5" }.run().exit_code == 0
     expect_textbook_run(Setup { lengths: [0.5, 0.6, 0.7], angles: [90.0; 3], radius: 4.0 })
   })
 }
 
 test "a cell with no rings is not an error" with scenarios {
   with_tool(() => {
-    result = run_iron("--lengths 0.5 0.5 0.5")
+    result = Command { ..iron, lengths: "0.5 0.5 0.5" }.run()
     expect result.exit_code == 0 and result.stdout.ends_with("0 reflections in 0 families\n")
   })
 }
 
 test "bad input is refused, with the reason" with scenarios {
-  (changes, reason) = each(
-    ("--centring Q", "--centring has to be one of P, A, B, C, I, F and R"),
-    ("--lengths 0 3 3", "--lengths: has to be from 0.001"),
-    ("--lengths 3 0.00099 3", "--lengths: has to be from 0.001"),
-    ("--ka2 1000001", "--ka2: has to be from 0.001 to 1,000,000"),
-    ("--angles 90 90 0.0017", "those angles make no cell"),
-    ("--angles 90 180 90", "--angles: has to be above 0 and below 180"),
-    ("--angles 120 120 120", "those angles make no cell"),
-    ("--ka1 nan", "--ka1 has to be a number"),
-    ("--ka2 1.5", "--ka2 can't be shorter than --ka1"),
-    ("--kb 1.392218", "--kb needs --measured"),
-    ("--tolerance 0.1", "--tolerance needs --measured"),
-    ("--radius 0", "--radius: has to be from 1 to 10,000 mm"),
-    ("--radius 0.99", "--radius: has to be from 1 to 10,000 mm"),
-    ("--radius 10001", "--radius: has to be from 1 to 10,000 mm"),
-    ("--lengths 104 104 105", "over 20,000,000 triples"),
-    ("--lengths 286 286 286", "over 20,000,000 triples"),
+  (command, reason) = each(
+    (Command { ..iron, centring: "Q" }, "--centring has to be one of P, A, B, C, I, F and R"),
+    (Command { ..iron, lengths: "0 3 3" }, "--lengths: has to be from 0.001"),
+    (Command { ..iron, lengths: "3 0.00099 3" }, "--lengths: has to be from 0.001"),
+    (Command { ..iron, ka2: "1000001" }, "--ka2: has to be from 0.001 to 1,000,000"),
+    (Command { ..iron, angles: "90 90 0.0017" }, "those angles make no cell"),
+    (Command { ..iron, angles: "90 180 90" }, "--angles: has to be above 0 and below 180"),
+    (Command { ..iron, angles: "120 120 120" }, "those angles make no cell"),
+    (Command { ..iron, ka1: "nan" }, "--ka1 has to be a number"),
+    (Command { ..iron, ka2: "1.5" }, "--ka2 can't be shorter than --ka1"),
+    (Command { ..iron, kb: "1.392218" }, "--kb needs --measured"),
+    (Command { ..iron, tolerance: "0.1" }, "--tolerance needs --measured"),
+    (Command { ..iron, radius: "0" }, "--radius: has to be from 1 to 10,000 mm"),
+    (Command { ..iron, radius: "0.99" }, "--radius: has to be from 1 to 10,000 mm"),
+    (Command { ..iron, radius: "10001" }, "--radius: has to be from 1 to 10,000 mm"),
+    (Command { ..iron, lengths: "104 104 105" }, "over 20,000,000 triples"),
+    (Command { ..iron, lengths: "286 286 286" }, "over 20,000,000 triples"),
   )
   with_tool(() => {
-    result = run_iron(changes)
+    result = command.run()
     expect result.exit_code == 2 and result.stdout == "" and result.stderr.contains(reason)
     expect read_file_bytes("film.ppm") is none
   })
 }
 
 test "input at the ends of its ranges is accepted" with scenarios {
-  (changes, found) = each(
-    ("--lengths 0.001 0.001 0.001 --ka1 0.001 --ka2 0.001", "18 reflections in 2 families"),
-    ("--lengths 1e6 1e6 1e6 --ka1 1e6 --ka2 1e6", "18 reflections in 2 families"),
-    ("--lengths 1e6 0.001 0.001 --ka1 1e6 --ka2 1e6", "2 reflections in 1 family"),
-    ("--lengths 0.001 0.001 0.001 --ka1 1e6 --ka2 1e6", "0 reflections in 0 families"),
-    ("--angles 90 90 0.0019", "20 reflections in 7 families"),
+  (command, found) = each(
+    (
+      Command { ..iron, lengths: "0.001 0.001 0.001", ka1: "0.001", ka2: "0.001" },
+      "18 reflections in 2 families",
+    ),
+    (
+      Command { ..iron, lengths: "1e6 1e6 1e6", ka1: "1e6", ka2: "1e6" },
+      "18 reflections in 2 families",
+    ),
+    (
+      Command { ..iron, lengths: "1e6 0.001 0.001", ka1: "1e6", ka2: "1e6" },
+      "2 reflections in 1 family",
+    ),
+    (
+      Command { ..iron, lengths: "0.001 0.001 0.001", ka1: "1e6", ka2: "1e6" },
+      "0 reflections in 0 families",
+    ),
+    (Command { ..iron, angles: "90 90 0.0019" }, "20 reflections in 7 families"),
   )
   with_tool(() => {
-    result = run_iron("--radius 1 {changes}")
+    result = Command { ..command, radius: "1" }.run()
     expect result.exit_code == 0 and result.stdout.contains("Found   {found}\n")
   })
 }
 
 // Calcite's cell, in settings that R isn't defined on, and slightly off the one that it is.
-fn unfit_for_r() -> Str {
-  each(
-    "--lengths 6.375 6.375 6.375 --angles 46.08 46.08 46.08",
-    "--lengths 4.99 4.99 17.06 --angles 90 90 60",
-    "--lengths 17.06 4.99 4.99 --angles 120 90 90",
-    "--lengths 4.99 17.06 4.99 --angles 90 120 90",
-    "--lengths 4.99 4.991 17.06 --angles 90 90 120",
-    "--lengths 4.99 4.99 17.06 --angles 90.0001 90 120",
-    "--lengths 4.99 4.99 17.06 --angles 90 89.9999 120",
-    "--lengths 4.99 4.99 17.06 --angles 90 90 120.0001",
-    "--lengths 4.99 4.99 17.06 --angles 90 90 120.000000000001",
+fn unfit_for_r() -> Command {
+  (lengths, angles) = each(
+    ("6.375 6.375 6.375", "46.08 46.08 46.08"),
+    ("4.99 4.99 17.06", "90 90 60"),
+    ("17.06 4.99 4.99", "120 90 90"),
+    ("4.99 17.06 4.99", "90 120 90"),
+    ("4.99 4.991 17.06", "90 90 120"),
+    ("4.99 4.99 17.06", "90.0001 90 120"),
+    ("4.99 4.99 17.06", "90 89.9999 120"),
+    ("4.99 4.99 17.06", "90 90 120.0001"),
+    ("4.99 4.99 17.06", "90 90 120.000000000001"),
   )
+  Command { lengths, angles }
 }
 
 test "R on any but hexagonal axes is refused, and --out is left alone" with scenarios {
-  changes = "{unfit_for_r()} --centring R"
+  command = Command { ..unfit_for_r(), centring: "R" }
   refused = CommandResult {
     exit_code: 2,
     stderr: "debye: R needs hexagonal axes, with a = b and angles of 90, 90 and 120: a cell on rhombohedral axes is given as P\n",
   }
 
   with_tool(() => {
-    expect run_iron(changes) == refused
+    expect command.run() == refused
     expect read_file_bytes("film.ppm") is none
 
     write_file("film.ppm", "old")
-    expect run_iron(changes) == refused
+    expect command.run() == refused
     expect read_file_bytes("film.ppm") is some(kept) and kept == "old".bytes
   })
 }
 
 test "the other centrings are accepted on axes where R is refused" with scenarios {
-  changes = "{unfit_for_r()} --centring {each("P", "A", "B", "C", "I", "F")}"
+  command = Command { ..unfit_for_r(), centring: each("P", "A", "B", "C", "I", "F"), radius: "1" }
   with_tool(() => {
-    result = run_iron("{changes} --radius 1")
+    result = command.run()
     expect result.exit_code == 0 and result.stderr == ""
   })
 }
-
-const chromium = "--ka1 2.2897 --ka2 2.293606"
 
 test "mercury is listed as R, even with γ as a fitting program prints it" with scenarios {
   gamma = each("120", "120.00000000000001")
@@ -210,7 +203,7 @@ test "mercury is listed as R, even with γ as a fitting program prints it" with 
 
     """
   with_tool(() => {
-    expect run_iron("--lengths 3.4646 3.4646 6.677 --angles 90 90 {gamma} --centring R {chromium}")
+    expect Command { ..mercury, angles: "90 90 {gamma}" }.run()
       == CommandResult { stdout: expected }
   })
 }
@@ -244,15 +237,15 @@ test "mercury as P on rhombohedral axes has the families that it has as R" with 
         (2 2 1) (2 1 2) (1 2 2) (-1 -2 -2) (-2 -1 -2) (-2 -2 -1)
 
     """
-  axes = "--lengths 2.9925 2.9925 2.9925 --angles 70.743 70.743 70.743"
+  command = Command { lengths: "2.9925 2.9925 2.9925", angles: "70.743 70.743 70.743" }
   with_tool(() => {
-    expect run_iron("{axes} --centring P {chromium}") == CommandResult { stdout: expected }
+    expect command.in_chromium().run() == CommandResult { stdout: expected }
   })
 }
 
 test "the film is saved where --out says" with scenarios {
   with_tool(() => {
-    expect run_iron("--radius 2 --out iron.ppm").exit_code == 0
+    expect Command { ..iron, radius: "2", out: "iron.ppm" }.run().exit_code == 0
     expect read_file_bytes("iron.ppm") is some(saved) and saved.starts_with("P6\n126 350\n255\n")
   })
 }
@@ -261,26 +254,16 @@ test "a film that can't be saved is reported, and the old one is kept" with scen
   with_tool(() => {
     write_file("film.ppm", "old")
     set_disk_fault(:full)
-    result = run_iron("--radius 2")
+    result = Command { ..iron, radius: "2" }.run()
     expect result.exit_code == 1 and result.stderr.starts_with("debye: couldn't save the film: ")
     expect read_file_bytes("film.ppm") is some(kept) and kept == "old".bytes
   })
 }
 
-const aluminium = "--lengths 4.0495 4.0495 4.0495 --centring F"
-
-// Runs the command with these readings in rings.txt, which it has to leave as they were.
-fn run_measured(changes: Str, measured: Str) -> CommandResult {
-  write_file("rings.txt", measured)
-  result = run_iron("--measured rings.txt {changes}")
-  expect read_file_bytes("rings.txt") is some(kept) and kept == measured.bytes
-  result
-}
-
 test "the comparison follows the list's heading, and the film is the same" with scenarios {
   with_tool(() => {
-    list = run_iron(aluminium).stdout
-    result = run_measured("{aluminium} --out other.ppm", "19.30\n81.25 a1\n")
+    list = aluminium.run().stdout
+    result = Command { ..aluminium, out: "other.ppm" }.compare("19.30\n81.25 a1\n")
     expect result.exit_code == 0 and result.stderr == ""
     expect result.stdout.lines().first_items(9)
       == list.lines().first_items(4) + [
@@ -296,47 +279,63 @@ test "the comparison follows the list's heading, and the film is the same" with 
 
 test "the tolerance is 0.1 mm unless it's given" with scenarios {
   // 111's unsplit ring is at 19.2542 mm.
-  (option, tally) = each(
-    ("", "2 indexed, 0 forbidden, 1 unexplained; mean miss 0.050 mm"),
-    ("--tolerance 0.001", "1 indexed, 0 forbidden, 2 unexplained; mean miss 0.000 mm"),
-    ("--tolerance 10", "3 indexed, 0 forbidden, 0 unexplained; mean miss 0.067 mm"),
+  (tolerance, tally): (Text?, Str) = each(
+    (none, "2 indexed, 0 forbidden, 1 unexplained; mean miss 0.050 mm"),
+    ("0.001", "1 indexed, 0 forbidden, 2 unexplained; mean miss 0.000 mm"),
+    ("10", "3 indexed, 0 forbidden, 0 unexplained; mean miss 0.067 mm"),
   )
   with_tool(() => {
-    result = run_measured("{aluminium} {option}", "19.2542\n19.3537\n19.3547\n")
+    result = Command { ..aluminium, tolerance }.compare("19.2542\n19.3537\n19.3547\n")
     expect result.exit_code == 0 and result.stdout.contains("\nLines   {tally}\n")
   })
 }
 
 test "bad measurements are refused, with the reason, and --out is left alone" with scenarios {
-  (changes, measured, reason) = each(
-    ("", "# read across the hole, and not halved\n38.60\n99.20\n", "line 3: an arc has to be from"),
-    ("", "19.30\r\n\r\n22.38 c\r\n", "line 3: expected an arc"),
-    ("", "# wire\r19.25\r\n\r22.38\n26.65 x\r", "line 5: expected an arc"),
-    ("", "# no filter\n19.25\n17.30 b\n", "line 3: a reading that's marked b needs --kb"),
-    ("--kb 0.001", "17.30 b\n", "over 20,000,000 triples to search at Kβ"),
-    ("", "# nothing yet\n", "there are no readings"),
-    ("", "19.30\n".repeat(1001), "line 1001: that's over 1,000 readings"),
-    ("--measured missing.txt", "19.30\n", "couldn't read --measured"),
-    ("--measured .", "19.30\n", "couldn't read --measured"),
-    ("--tolerance 0.00099", "19.30\n", "--tolerance: has to be from 0.001 to 10 mm"),
-    ("--tolerance 10.01", "19.30\n", "--tolerance: has to be from 0.001 to 10 mm"),
-    ("--kb 0.00099", "19.30\n", "--kb: has to be from 0.001 to 1,000,000"),
-    ("--kb 1000001", "19.30\n", "--kb: has to be from 0.001 to 1,000,000"),
-    ("--kb 1.540562", "19.25\n17.30 b\n", "--kb has to be shorter than --ka1"),
-    ("--kb 1.541", "19.30\n", "--kb has to be shorter than --ka1"),
-    ("--out rings.txt", "19.30\n22.38\n", "--out is the measured file"),
-    ("--out ./rings.txt", "19.30\n22.38\n", "--out is the measured file"),
+  (command, measured, reason) = each(
+    (
+      aluminium,
+      "# read across the hole, and not halved\n38.60\n99.20\n",
+      "line 3: an arc has to be from",
+    ),
+    (aluminium, "19.30\r\n\r\n22.38 c\r\n", "line 3: expected an arc"),
+    (aluminium, "# wire\r19.25\r\n\r22.38\n26.65 x\r", "line 5: expected an arc"),
+    (aluminium, "# no filter\n19.25\n17.30 b\n", "line 3: a reading that's marked b needs --kb"),
+    (Command { ..aluminium, kb: "0.001" }, "17.30 b\n", "over 20,000,000 triples to search at Kβ"),
+    (aluminium, "# nothing yet\n", "there are no readings"),
+    (aluminium, "19.30\n".repeat(1001), "line 1001: that's over 1,000 readings"),
+    (Command { ..aluminium, measured: "missing.txt" }, "19.30\n", "couldn't read --measured"),
+    (Command { ..aluminium, measured: "." }, "19.30\n", "couldn't read --measured"),
+    (
+      Command { ..aluminium, tolerance: "0.00099" },
+      "19.30\n",
+      "--tolerance: has to be from 0.001 to 10 mm",
+    ),
+    (
+      Command { ..aluminium, tolerance: "10.01" },
+      "19.30\n",
+      "--tolerance: has to be from 0.001 to 10 mm",
+    ),
+    (Command { ..aluminium, kb: "0.00099" }, "19.30\n", "--kb: has to be from 0.001 to 1,000,000"),
+    (Command { ..aluminium, kb: "1000001" }, "19.30\n", "--kb: has to be from 0.001 to 1,000,000"),
+    (
+      Command { ..aluminium, kb: "1.540562" },
+      "19.25\n17.30 b\n",
+      "--kb has to be shorter than --ka1",
+    ),
+    (Command { ..aluminium, kb: "1.541" }, "19.30\n", "--kb has to be shorter than --ka1"),
+    (Command { ..aluminium, out: "rings.txt" }, "19.30\n22.38\n", "--out is the measured file"),
+    (Command { ..aluminium, out: "./rings.txt" }, "19.30\n22.38\n", "--out is the measured file"),
   )
   with_tool(() => {
     write_file("film.ppm", "old")
-    result = run_measured("{aluminium} {changes}", measured)
+    result = command.compare(measured)
     expect result.exit_code == 2 and result.stdout == "" and result.stderr.contains(reason)
     expect read_file_bytes("film.ppm") is some(kept) and kept == "old".bytes
   })
 }
 
 test "aluminium's film is indexed as F" with scenarios {
-  changes = "{aluminium}"
+  command = aluminium
   measured = "# aluminium wire\n19.30\n22.38\n32.60\n39.15\n41.25\n49.60\n56.10\n58.35\n\n68.70 a1\n69.10 a2\n81.25 a1  # sharp\n82.30 a2\n"
   expected = """
     Cell    a = 4.0495, b = 4.0495, c = 4.0495 Å; α = 90°, β = 90°, γ = 90°; centring F
@@ -364,12 +363,12 @@ test "aluminium's film is indexed as F" with scenarios {
 
     """
   with_tool(() => {
-    expect run_measured(changes, measured) == CommandResult { stdout: expected }
+    expect command.compare(measured) == CommandResult { stdout: expected }
   })
 }
 
 test "aluminium given as I has two forbidden readings" with scenarios {
-  changes = "--lengths 4.0495 4.0495 4.0495 --centring I"
+  command = Command { ..aluminium, centring: "I" }
   measured = "19.30\n22.38\n32.60\n39.15\n41.25\n"
   expected = """
     Cell    a = 4.0495, b = 4.0495, c = 4.0495 Å; α = 90°, β = 90°, γ = 90°; centring I
@@ -390,12 +389,12 @@ test "aluminium given as I has two forbidden readings" with scenarios {
 
     """
   with_tool(() => {
-    expect run_measured(changes, measured) == CommandResult { stdout: expected }
+    expect command.compare(measured) == CommandResult { stdout: expected }
   })
 }
 
 test "silicon's readings may be in any order, and two are unexplained" with scenarios {
-  changes = "--lengths 5.4309 5.4309 5.4309 --centring F --radius 57.3"
+  command = Command { lengths: "5.4309 5.4309 5.4309", centring: "F", radius: "57.3" }
   measured = "88.05\ta1\r\n28.50\r\n26.65\r\n47.35\r\n56.20\r\n69.35\r\n76.45\r\n47.35\r\n"
   expected = """
     Cell    a = 5.4309, b = 5.4309, c = 5.4309 Å; α = 90°, β = 90°, γ = 90°; centring F
@@ -419,13 +418,12 @@ test "silicon's readings may be in any order, and two are unexplained" with scen
 
     """
   with_tool(() => {
-    expect run_measured(changes, measured) == CommandResult { stdout: expected }
+    expect command.compare(measured) == CommandResult { stdout: expected }
   })
 }
 
 test "R fits a hexagonal cell that's given as P" with scenarios {
-  changes =
-    "--lengths 3.4646 3.4646 6.677 --angles 90 90 120 --centring P {chromium} --tolerance 0.15"
+  command = Command { ..mercury, centring: "P", tolerance: "0.15" }
   measured = "24.75\n30.92\n51.50\n51.75\n56.90\n69.80 a1\n70.05 a2\n"
   expected = """
     Cell    a = 3.4646, b = 3.4646, c = 6.677 Å; α = 90°, β = 90°, γ = 120°; centring P
@@ -448,12 +446,12 @@ test "R fits a hexagonal cell that's given as P" with scenarios {
 
     """
   with_tool(() => {
-    expect run_measured(changes, measured) == CommandResult { stdout: expected }
+    expect command.compare(measured) == CommandResult { stdout: expected }
   })
 }
 
 test "a Kα2 reading isn't indexed by a ring that only Kα1 has" with scenarios {
-  changes = "--lengths 2.292 2.292 2.292 --centring P {chromium}"
+  command = Command { lengths: "2.292 2.292 2.292" }.in_chromium()
   measured = "30.00\n44.95\n87.45 a1\n87.45 a2\n"
   expected = """
     Cell    a = 2.292, b = 2.292, c = 2.292 Å; α = 90°, β = 90°, γ = 90°; centring P
@@ -473,12 +471,12 @@ test "a Kα2 reading isn't indexed by a ring that only Kα1 has" with scenarios 
 
     """
   with_tool(() => {
-    expect run_measured(changes, measured) == CommandResult { stdout: expected }
+    expect command.compare(measured) == CommandResult { stdout: expected }
   })
 }
 
 test "a reading whose wavelength has no rings has no miss or family" with scenarios {
-  changes = "--lengths 1.1452 1.1452 1.1452 --centring P {chromium}"
+  command = Command { lengths: "1.1452 1.1452 1.1452" }.in_chromium()
   measured = "88.6\n90 a2\n"
   expected = """
     Cell    a = 1.1452, b = 1.1452, c = 1.1452 Å; α = 90°, β = 90°, γ = 90°; centring P
@@ -496,7 +494,7 @@ test "a reading whose wavelength has no rings has no miss or family" with scenar
 
     """
   with_tool(() => {
-    expect run_measured(changes, measured) == CommandResult { stdout: expected }
+    expect command.compare(measured) == CommandResult { stdout: expected }
   })
 }
 
@@ -505,15 +503,15 @@ test "--kb ends the heading's Beam line, and changes nothing else unless it's us
   measured = "19.30\n22.38\n17.30\n81.25 a1\n82.30 a2\n"
   kb = each("1.392218", "1.5405619", "0.001")
   with_tool(() => {
-    without = run_measured(aluminium, measured).stdout
-    expect run_measured("{aluminium} --kb {kb} --out other.ppm", measured)
+    without = aluminium.compare(measured).stdout
+    expect Command { ..aluminium, kb, out: "other.ppm" }.compare(measured)
       == CommandResult { stdout: without.replace("1.54439 Å\n", "1.54439 Å, Kβ = {kb} Å\n") }
     expect read_file_bytes("other.ppm") == read_file_bytes("film.ppm")
   })
 }
 
 test "aluminium's Kβ lines are indexed, and F fits" with scenarios {
-  changes = "{aluminium} --kb 1.392218"
+  command = Command { ..aluminium, kb: "1.392218" }
   measured =
     "# aluminium, no filter\n17.30 b\n19.25\n20.10\tb  # faint\n22.38\n32.60\n34.75 b\n39.15\n"
   expected = """
@@ -537,12 +535,12 @@ test "aluminium's Kβ lines are indexed, and F fits" with scenarios {
 
     """
   with_tool(() => {
-    expect run_measured(changes, measured) == CommandResult { stdout: expected }
+    expect command.compare(measured) == CommandResult { stdout: expected }
   })
 }
 
 test "a reading's mark decides its wavelength, rightly or wrongly" with scenarios {
-  changes = "--ka1 1.788965 --ka2 1.79285 --kb 1.62079 --radius 57.3"
+  command = Command { ..iron, ka1: "1.788965", ka2: "1.79285", kb: "1.62079", radius: "57.3" }
   measured = "47.10 b\r\n32.80 b\r\n52.40\r\n52.40 b\r\n47.10\r\n77.25 a1\r\n"
   expected = """
     Cell    a = 2.8665, b = 2.8665, c = 2.8665 Å; α = 90°, β = 90°, γ = 90°; centring I
@@ -564,12 +562,12 @@ test "a reading's mark decides its wavelength, rightly or wrongly" with scenario
 
     """
   with_tool(() => {
-    expect run_measured(changes, measured) == CommandResult { stdout: expected }
+    expect command.compare(measured) == CommandResult { stdout: expected }
   })
 }
 
 test "Kβ lines count in Fits for a hexagonal cell" with scenarios {
-  changes = "--lengths 3.4646 3.4646 6.677 --angles 90 90 120 --centring P {chromium} --kb 2.08487 --tolerance 0.15"
+  command = Command { ..mercury, centring: "P", kb: "2.08487", tolerance: "0.15" }
   measured = "22.35 b\n24.75\n27.85 b\n30.92\n"
   expected = """
     Cell    a = 3.4646, b = 3.4646, c = 6.677 Å; α = 90°, β = 90°, γ = 120°; centring P
@@ -589,35 +587,12 @@ test "Kβ lines count in Fits for a hexagonal cell" with scenarios {
 
     """
   with_tool(() => {
-    expect run_measured(changes, measured) == CommandResult { stdout: expected }
-  })
-}
-
-test "--kb may be given with no reading marked" with scenarios {
-  changes = "{aluminium} --kb 1.392218"
-  measured = "19.30\n22.38\n"
-  expected = """
-    Cell    a = 4.0495, b = 4.0495, c = 4.0495 Å; α = 90°, β = 90°, γ = 90°; centring F
-    Beam    Kα1 = 1.540562 Å, Kα2 = 1.54439 Å, Kβ = 1.392218 Å
-    Camera  radius 28.65 mm
-    Found   168 reflections in 11 families
-
-         arc/mm        beam         d/Å     verdict     miss/mm        near family
-          19.30        mean     2.33265     indexed       +0.05           1 \{1 1 1}
-          22.38        mean     2.02489     indexed       +0.00           1 \{2 0 0}
-
-    Lines   2 indexed, 0 forbidden, 0 unexplained; mean miss 0.024 mm
-    Fits    P A B C F
-    Unseen  none
-
-    """
-  with_tool(() => {
-    expect run_measured(changes, measured) == CommandResult { stdout: expected }
+    expect command.compare(measured) == CommandResult { stdout: expected }
   })
 }
 
 test "a family that's seen only by its Kβ line isn't unseen" with scenarios {
-  changes = "{aluminium} --kb 1.392218"
+  command = Command { ..aluminium, kb: "1.392218" }
   measured = "19.25\n20.10 b\n34.75 b\n"
   expected = """
     Cell    a = 4.0495, b = 4.0495, c = 4.0495 Å; α = 90°, β = 90°, γ = 90°; centring F
@@ -636,29 +611,30 @@ test "a family that's seen only by its Kβ line isn't unseen" with scenarios {
 
     """
   with_tool(() => {
-    expect run_measured(changes, measured) == CommandResult { stdout: expected }
+    expect command.compare(measured) == CommandResult { stdout: expected }
   })
 }
 
 test "a b reading changes neither the film nor another reading's row" with scenarios {
   // The b readings are past the end of the list, where Kβ has rings that Kα lacks.
   others = "19.30\n17.30\n34.75\n81.25 a1\n76.5 a2\n90\n"
-  changes = "{aluminium} --centring {each("P", "I", "F")}"
+  command = Command { ..aluminium, centring: each("P", "I", "F") }
   with_tool(() => {
-    without = run_measured(changes, others).stdout.lines()[6..12].join("\n")
-    result = run_measured("{changes} --kb 1.392218 --out other.ppm", "{others}67.8 b\n76.5 b\n")
+    without = command.compare(others).stdout.lines()[6..12].join("\n")
+    result =
+      Command { ..command, kb: "1.392218", out: "other.ppm" }.compare("{others}67.8 b\n76.5 b\n")
     expect result.stdout.lines()[6..12].join("\n") == without
     expect read_file_bytes("other.ppm") == read_file_bytes("film.ppm")
   })
 }
 
 fn listed_names(setup: Setup) -> List<Hkl> {
-  read_entries(run_iron(options_for(setup)).stdout).map(entry => entry.name)
+  read_entries(Command.of_setup(setup).run().stdout).map(entry => entry.name)
 }
 
 // Compares films of random readings, at a fine tolerance and a coarse one.
 fn expect_as_in_model(setup: Setup, seed: Int) {
-  options = options_for(setup) + (setup.kb.map(kb => " --kb {kb}") else "")
+  command = Command { ..Command.of_setup(setup), kb: setup.kb.map(kb => "{kb}") }
   listed = listed_names(setup)
   reached = Names {
     allowed: listed_names(setup.at_shortest()),
@@ -668,7 +644,7 @@ fn expect_as_in_model(setup: Setup, seed: Int) {
   for film, tolerance in [0.002, 0.02, 0.02, 0.3] {
     readings = draw_readings(setup, reached.as_p, tolerance, 4 * seed + film)
     measured = readings.map(reading => "{reading.arc} {reading.mark}").join("\n")
-    printed = run_measured("{options} --tolerance {tolerance}", measured).stdout
+    printed = Command { ..command, tolerance: "{tolerance}" }.compare(measured).stdout
     expect printed.lines()[6..].map(line => line.words().list().join(" "))
       == Model { setup, listed, reached, readings, tolerance }.lines()
   }
@@ -696,11 +672,11 @@ fn compare_each_with_model(kb: F64?) {
 }
 
 test "a second --measured is refused, and both files are kept" with scenarios {
-  command = "{iron.replace("film.ppm", each("film.ppm", "left"))} --measured left --measured right"
+  once = Command { ..iron, out: each("film.ppm", "left"), measured: "left" }
   with_tool(() => {
     write_file("left", "19.25\n26.65\n")
     write_file("right", "22.38\n")
-    result = run_command(command)
+    result = run_command("{once.line()} --measured right")
     expect result.exit_code == 2 and result.stdout == "" and result.stderr.contains("--measured")
     expect read_file("left") == "19.25\n26.65\n" and read_file("right") == "22.38\n"
     expect read_file_bytes("film.ppm") is none
@@ -708,7 +684,7 @@ test "a second --measured is refused, and both files are kept" with scenarios {
 }
 
 test "any option that's given twice is refused, even with the same value" with scenarios {
-  once = "{iron} --measured rings.txt --kb 1.392218 --tolerance 0.05"
+  once = Command { ..iron, measured: "rings.txt", kb: "1.392218", tolerance: "0.05" }.line()
   (again, name) = each(
     ("--lengths 2.8665 2.8665 2.8665", "--lengths"),
     ("--angles 90 90 90", "--angles"),
@@ -749,7 +725,7 @@ test "with one --measured, that file's readings are compared" with scenarios {
 
     """
   with_tool(() => {
-    expect run_measured(aluminium, "19.25\n26.65\n") == CommandResult { stdout: expected }
+    expect aluminium.compare("19.25\n26.65\n") == CommandResult { stdout: expected }
   })
 }
 
@@ -771,16 +747,7 @@ test "a comment ends at a carriage return, and the readings after it get rows" w
 
     """
   with_tool(() => {
-    expect run_measured(aluminium, "19.25 # strong\r22.38\r26.65\r")
-      == CommandResult { stdout: expected }
-  })
-}
-
-test "too few or too many lengths or angles get a message about that" with scenarios {
-  (name, values) = each(("--lengths", "4.0495"), ("--angles", "90"), ("--angles", "90 90 90 90"))
-  with_tool(() => {
-    expect run_iron("{name} {values}")
-      == CommandResult { exit_code: 2, stderr: "debye: {name} needs three numbers (see --help)\n" }
+    expect aluminium.compare("19.25 # strong\r22.38\r26.65\r") == CommandResult { stdout: expected }
   })
 }
 
@@ -809,12 +776,12 @@ test "a wrong count of lengths or angles is reported, wherever the option is" wi
 test "a wrong, crowded cell indexes aluminium, with a large mean miss and many unseen"
     with scenarios {
   measured = "19.25\n22.38\n32.60\n39.15\n41.25\n49.60\n56.10\n58.35\n"
-  (changes, mean_miss, unseen) = each(
+  (command, mean_miss, unseen) = each(
     (aluminium, "0.009", "none\n"),
-    ("--lengths 5.15 5.21 5.32 --angles 90 99.2 90 --centring P", "0.051", "214: "),
+    (Command { lengths: "5.15 5.21 5.32", angles: "90 99.2 90" }, "0.051", "214: "),
   )
   with_tool(() => {
-    printed = run_measured(changes, measured).stdout
+    printed = command.compare(measured).stdout
     expect printed.contains("8 indexed, 0 forbidden, 0 unexplained; mean miss {mean_miss} mm\n")
     expect printed.contains("\nUnseen  {unseen}")
   })
