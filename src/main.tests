@@ -260,6 +260,27 @@ test "a film that can't be saved is reported, and the old one is kept" with scen
   })
 }
 
+// Checks the whole printout. `found` ends the heading, and `body` is all that's below the columns'
+// titles.
+fn expect_comparison(command: Command, measured: Str, found: Str, body: Str) {
+  [a, b, c] = command.lengths.words().list() else panic("there are three")
+  [alpha, beta, gamma] = command.angles.words().list() else panic("there are three")
+  kb = command.kb.map(length => ", Kβ = {length} Å") else ""
+  expected = """
+    Cell    a = {a}, b = {b}, c = {c} Å; α = {alpha}°, β = {beta}°, γ = {gamma}°; centring {command.centring}
+    Beam    Kα1 = {command.ka1} Å, Kα2 = {command.ka2} Å{kb}
+    Camera  radius {command.radius} mm
+    Found   {found}
+
+         arc/mm        beam         d/Å     verdict     miss/mm        near family
+    {body}
+
+    """
+  with_tool(() => {
+    expect command.compare(measured) == CommandResult { stdout: expected }
+  })
+}
+
 test "the comparison follows the list's heading, and the film is the same" with scenarios {
   with_tool(() => {
     list = aluminium.run().stdout
@@ -335,167 +356,125 @@ test "bad measurements are refused, with the reason, and --out is left alone" wi
 }
 
 test "aluminium's film is indexed as F" with scenarios {
-  command = aluminium
-  measured = "# aluminium wire\n19.30\n22.38\n32.60\n39.15\n41.25\n49.60\n56.10\n58.35\n\n68.70 a1\n69.10 a2\n81.25 a1  # sharp\n82.30 a2\n"
-  expected = """
-    Cell    a = 4.0495, b = 4.0495, c = 4.0495 Å; α = 90°, β = 90°, γ = 90°; centring F
-    Beam    Kα1 = 1.540562 Å, Kα2 = 1.54439 Å
-    Camera  radius 28.65 mm
-    Found   168 reflections in 11 families
-
-         arc/mm        beam         d/Å     verdict     miss/mm        near family
-          19.30        mean     2.33265     indexed       +0.05           1 \{1 1 1}
-          22.38        mean     2.02489     indexed       +0.00           1 \{2 0 0}
-          32.60        mean     1.43098     indexed       +0.02           1 \{2 2 0}
-          39.15        mean     1.22113     indexed       -0.01           1 \{3 1 1}
-          41.25        mean     1.16929     indexed       -0.01           1 \{2 2 2}
-          49.60        mean     1.01237     indexed       +0.00           1 \{4 0 0}
-          56.10        mean     0.92885     indexed       +0.02           1 \{3 3 1}
-          58.35        mean     0.90565     indexed       -0.02           1 \{4 2 0}
-          68.70          a1     0.82678     indexed       -0.03           1 \{4 2 2}
-          69.10          a2     0.82661     indexed       +0.00           1 \{4 2 2}
-          81.25          a1     0.77936     indexed       -0.02           2 \{5 1 1} \{3 3 3}
-          82.30          a2     0.77923     indexed       +0.05           2 \{5 1 1} \{3 3 3}
-
-    Lines   12 indexed, 0 forbidden, 0 unexplained; mean miss 0.018 mm
-    Fits    P A B C F
-    Unseen  none
-
+  expect_comparison(
+    aluminium,
+    "# aluminium wire\n19.30\n22.38\n32.60\n39.15\n41.25\n49.60\n56.10\n58.35\n\n68.70 a1\n69.10 a2\n81.25 a1  # sharp\n82.30 a2\n",
+    "168 reflections in 11 families",
     """
-  with_tool(() => {
-    expect command.compare(measured) == CommandResult { stdout: expected }
-  })
+            19.30        mean     2.33265     indexed       +0.05           1 \{1 1 1}
+            22.38        mean     2.02489     indexed       +0.00           1 \{2 0 0}
+            32.60        mean     1.43098     indexed       +0.02           1 \{2 2 0}
+            39.15        mean     1.22113     indexed       -0.01           1 \{3 1 1}
+            41.25        mean     1.16929     indexed       -0.01           1 \{2 2 2}
+            49.60        mean     1.01237     indexed       +0.00           1 \{4 0 0}
+            56.10        mean     0.92885     indexed       +0.02           1 \{3 3 1}
+            58.35        mean     0.90565     indexed       -0.02           1 \{4 2 0}
+            68.70          a1     0.82678     indexed       -0.03           1 \{4 2 2}
+            69.10          a2     0.82661     indexed       +0.00           1 \{4 2 2}
+            81.25          a1     0.77936     indexed       -0.02           2 \{5 1 1} \{3 3 3}
+            82.30          a2     0.77923     indexed       +0.05           2 \{5 1 1} \{3 3 3}
+
+      Lines   12 indexed, 0 forbidden, 0 unexplained; mean miss 0.018 mm
+      Fits    P A B C F
+      Unseen  none
+      """,
+  )
 }
 
 test "aluminium given as I has two forbidden readings" with scenarios {
-  command = Command { ..aluminium, centring: "I" }
-  measured = "19.30\n22.38\n32.60\n39.15\n41.25\n"
-  expected = """
-    Cell    a = 4.0495, b = 4.0495, c = 4.0495 Å; α = 90°, β = 90°, γ = 90°; centring I
-    Beam    Kα1 = 1.540562 Å, Kα2 = 1.54439 Å
-    Camera  radius 28.65 mm
-    Found   320 reflections in 15 families
-
-         arc/mm        beam         d/Å     verdict     miss/mm        near family
-          19.30        mean     2.33265   forbidden       +0.05           0 \{1 1 1}
-          22.38        mean     2.02489     indexed       +0.00           1 \{2 0 0}
-          32.60        mean     1.43098     indexed       +0.02           1 \{2 2 0}
-          39.15        mean     1.22113   forbidden       -0.01           0 \{3 1 1}
-          41.25        mean     1.16929     indexed       -0.01           1 \{2 2 2}
-
-    Lines   3 indexed, 2 forbidden, 0 unexplained; mean miss 0.011 mm
-    Fits    P A B C F
-    Unseen  3: \{1 1 0} \{2 1 1} \{3 1 0}
-
+  expect_comparison(
+    Command { ..aluminium, centring: "I" },
+    "19.30\n22.38\n32.60\n39.15\n41.25\n",
+    "320 reflections in 15 families",
     """
-  with_tool(() => {
-    expect command.compare(measured) == CommandResult { stdout: expected }
-  })
+            19.30        mean     2.33265   forbidden       +0.05           0 \{1 1 1}
+            22.38        mean     2.02489     indexed       +0.00           1 \{2 0 0}
+            32.60        mean     1.43098     indexed       +0.02           1 \{2 2 0}
+            39.15        mean     1.22113   forbidden       -0.01           0 \{3 1 1}
+            41.25        mean     1.16929     indexed       -0.01           1 \{2 2 2}
+
+      Lines   3 indexed, 2 forbidden, 0 unexplained; mean miss 0.011 mm
+      Fits    P A B C F
+      Unseen  3: \{1 1 0} \{2 1 1} \{3 1 0}
+      """,
+  )
 }
 
 test "silicon's readings may be in any order, and two are unexplained" with scenarios {
-  command = Command { lengths: "5.4309 5.4309 5.4309", centring: "F", radius: "57.3" }
-  measured = "88.05\ta1\r\n28.50\r\n26.65\r\n47.35\r\n56.20\r\n69.35\r\n76.45\r\n47.35\r\n"
-  expected = """
-    Cell    a = 5.4309, b = 5.4309, c = 5.4309 Å; α = 90°, β = 90°, γ = 90°; centring F
-    Beam    Kα1 = 1.540562 Å, Kα2 = 1.54439 Å
-    Camera  radius 57.3 mm
-    Found   338 reflections in 19 families
-
-         arc/mm        beam         d/Å     verdict     miss/mm        near family
-          88.05          a1     1.10843     indexed       +0.02           1 \{4 2 2}
-          28.50        mean     3.13209     indexed       +0.03           1 \{1 1 1}
-          26.65        mean     3.34517 unexplained       -1.82           0 \{1 1 1}
-          47.35        mean     1.92000     indexed       +0.00           1 \{2 2 0}
-          56.20        mean     1.63684     indexed       +0.02           1 \{3 1 1}
-          69.35        mean     1.35514 unexplained       +0.15           0 \{4 0 0}
-          76.45        mean     1.24600     indexed       -0.01           1 \{3 3 1}
-          47.35        mean     1.92000     indexed       +0.00           1 \{2 2 0}
-
-    Lines   6 indexed, 0 forbidden, 2 unexplained; mean miss 0.014 mm
-    Fits    none
-    Unseen  4: \{2 0 0} \{2 2 2} \{4 0 0} \{4 2 0}
-
+  expect_comparison(
+    Command { lengths: "5.4309 5.4309 5.4309", centring: "F", radius: "57.3" },
+    "88.05\ta1\r\n28.50\r\n26.65\r\n47.35\r\n56.20\r\n69.35\r\n76.45\r\n47.35\r\n",
+    "338 reflections in 19 families",
     """
-  with_tool(() => {
-    expect command.compare(measured) == CommandResult { stdout: expected }
-  })
+            88.05          a1     1.10843     indexed       +0.02           1 \{4 2 2}
+            28.50        mean     3.13209     indexed       +0.03           1 \{1 1 1}
+            26.65        mean     3.34517 unexplained       -1.82           0 \{1 1 1}
+            47.35        mean     1.92000     indexed       +0.00           1 \{2 2 0}
+            56.20        mean     1.63684     indexed       +0.02           1 \{3 1 1}
+            69.35        mean     1.35514 unexplained       +0.15           0 \{4 0 0}
+            76.45        mean     1.24600     indexed       -0.01           1 \{3 3 1}
+            47.35        mean     1.92000     indexed       +0.00           1 \{2 2 0}
+
+      Lines   6 indexed, 0 forbidden, 2 unexplained; mean miss 0.014 mm
+      Fits    none
+      Unseen  4: \{2 0 0} \{2 2 2} \{4 0 0} \{4 2 0}
+      """,
+  )
 }
 
 test "R fits a hexagonal cell that's given as P" with scenarios {
-  command = Command { ..mercury, centring: "P", tolerance: "0.15" }
-  measured = "24.75\n30.92\n51.50\n51.75\n56.90\n69.80 a1\n70.05 a2\n"
-  expected = """
-    Cell    a = 3.4646, b = 3.4646, c = 6.677 Å; α = 90°, β = 90°, γ = 120°; centring P
-    Beam    Kα1 = 2.2897 Å, Kα2 = 2.293606 Å
-    Camera  radius 28.65 mm
-    Found   172 reflections in 20 families
-
-         arc/mm        beam         d/Å     verdict     miss/mm        near family
-          24.75        mean     2.73630     indexed       +0.00           1 \{1 0 1}
-          30.92        mean     2.22944     indexed       +0.03           2 \{1 0 2}
-          51.50        mean     1.46377     indexed       +0.00           1 \{2 0 1}
-          51.75        mean     1.45872     indexed       +0.00           1 \{1 0 4}
-          56.90        mean     1.36747     indexed       -0.03           2 \{1 1 3}
-          69.80          a1     1.21992     indexed       +0.01           1 \{1 0 5}
-          70.05          a2     1.22006     indexed       +0.00           1 \{1 0 5}
-
-    Lines   7 indexed, 0 forbidden, 0 unexplained; mean miss 0.012 mm
-    Fits    P C R
-    Unseen  11: \{0 0 1} \{0 0 2} \{1 0 0} \{1 0 3} \{1 1 0} \{1 1 1} \{0 0 4} \{1 1 2} \{2 0 0} \{0 0 5}
-
+  expect_comparison(
+    Command { ..mercury, centring: "P", tolerance: "0.15" },
+    "24.75\n30.92\n51.50\n51.75\n56.90\n69.80 a1\n70.05 a2\n",
+    "172 reflections in 20 families",
     """
-  with_tool(() => {
-    expect command.compare(measured) == CommandResult { stdout: expected }
-  })
+            24.75        mean     2.73630     indexed       +0.00           1 \{1 0 1}
+            30.92        mean     2.22944     indexed       +0.03           2 \{1 0 2}
+            51.50        mean     1.46377     indexed       +0.00           1 \{2 0 1}
+            51.75        mean     1.45872     indexed       +0.00           1 \{1 0 4}
+            56.90        mean     1.36747     indexed       -0.03           2 \{1 1 3}
+            69.80          a1     1.21992     indexed       +0.01           1 \{1 0 5}
+            70.05          a2     1.22006     indexed       +0.00           1 \{1 0 5}
+
+      Lines   7 indexed, 0 forbidden, 0 unexplained; mean miss 0.012 mm
+      Fits    P C R
+      Unseen  11: \{0 0 1} \{0 0 2} \{1 0 0} \{1 0 3} \{1 1 0} \{1 1 1} \{0 0 4} \{1 1 2} \{2 0 0} \{0 0 5}
+      """,
+  )
 }
 
 test "a Kα2 reading isn't indexed by a ring that only Kα1 has" with scenarios {
-  command = Command { lengths: "2.292 2.292 2.292" }.in_chromium()
-  measured = "30.00\n44.95\n87.45 a1\n87.45 a2\n"
-  expected = """
-    Cell    a = 2.292, b = 2.292, c = 2.292 Å; α = 90°, β = 90°, γ = 90°; centring P
-    Beam    Kα1 = 2.2897 Å, Kα2 = 2.293606 Å
-    Camera  radius 28.65 mm
-    Found   32 reflections in 4 families
-
-         arc/mm        beam         d/Å     verdict     miss/mm        near family
-          30.00        mean     2.29116     indexed       +0.01           1 \{1 0 0}
-          44.95        mean     1.62149     indexed       -0.03           1 \{1 1 0}
-          87.45          a1     1.14599     indexed       +0.01           1 \{2 0 0}
-          87.45          a2     1.14795 unexplained      +27.38           0 \{1 1 1}
-
-    Lines   3 indexed, 0 forbidden, 1 unexplained; mean miss 0.017 mm
-    Fits    none
-    Unseen  1: \{1 1 1}
-
+  expect_comparison(
+    Command { lengths: "2.292 2.292 2.292" }.in_chromium(),
+    "30.00\n44.95\n87.45 a1\n87.45 a2\n",
+    "32 reflections in 4 families",
     """
-  with_tool(() => {
-    expect command.compare(measured) == CommandResult { stdout: expected }
-  })
+            30.00        mean     2.29116     indexed       +0.01           1 \{1 0 0}
+            44.95        mean     1.62149     indexed       -0.03           1 \{1 1 0}
+            87.45          a1     1.14599     indexed       +0.01           1 \{2 0 0}
+            87.45          a2     1.14795 unexplained      +27.38           0 \{1 1 1}
+
+      Lines   3 indexed, 0 forbidden, 1 unexplained; mean miss 0.017 mm
+      Fits    none
+      Unseen  1: \{1 1 1}
+      """,
+  )
 }
 
 test "a reading whose wavelength has no rings has no miss or family" with scenarios {
-  command = Command { lengths: "1.1452 1.1452 1.1452" }.in_chromium()
-  measured = "88.6\n90 a2\n"
-  expected = """
-    Cell    a = 1.1452, b = 1.1452, c = 1.1452 Å; α = 90°, β = 90°, γ = 90°; centring P
-    Beam    Kα1 = 2.2897 Å, Kα2 = 2.293606 Å
-    Camera  radius 28.65 mm
-    Found   6 reflections in 1 family
-
-         arc/mm        beam         d/Å     verdict     miss/mm        near family
-          88.60        mean     1.14585 unexplained           -           0 -
-          90.00          a2     1.14680 unexplained           -           0 -
-
-    Lines   0 indexed, 0 forbidden, 2 unexplained
-    Fits    none
-    Unseen  1: \{1 0 0}
-
+  expect_comparison(
+    Command { lengths: "1.1452 1.1452 1.1452" }.in_chromium(),
+    "88.6\n90 a2\n",
+    "6 reflections in 1 family",
     """
-  with_tool(() => {
-    expect command.compare(measured) == CommandResult { stdout: expected }
-  })
+            88.60        mean     1.14585 unexplained           -           0 -
+            90.00          a2     1.14680 unexplained           -           0 -
+
+      Lines   0 indexed, 0 forbidden, 2 unexplained
+      Fits    none
+      Unseen  1: \{1 0 0}
+      """,
+  )
 }
 
 test "--kb ends the heading's Beam line, and changes nothing else unless it's used" with scenarios {
@@ -511,108 +490,79 @@ test "--kb ends the heading's Beam line, and changes nothing else unless it's us
 }
 
 test "aluminium's Kβ lines are indexed, and F fits" with scenarios {
-  command = Command { ..aluminium, kb: "1.392218" }
-  measured =
-    "# aluminium, no filter\n17.30 b\n19.25\n20.10\tb  # faint\n22.38\n32.60\n34.75 b\n39.15\n"
-  expected = """
-    Cell    a = 4.0495, b = 4.0495, c = 4.0495 Å; α = 90°, β = 90°, γ = 90°; centring F
-    Beam    Kα1 = 1.540562 Å, Kα2 = 1.54439 Å, Kβ = 1.392218 Å
-    Camera  radius 28.65 mm
-    Found   168 reflections in 11 families
-
-         arc/mm        beam         d/Å     verdict     miss/mm        near family
-          17.30           b     2.34101     indexed       -0.02           1 \{1 1 1}
-          19.25        mean     2.33848     indexed       +0.00           1 \{1 1 1}
-          20.10           b     2.02572     indexed       -0.01           1 \{2 0 0}
-          22.38        mean     2.02489     indexed       +0.00           1 \{2 0 0}
-          32.60        mean     1.43098     indexed       +0.02           1 \{2 2 0}
-          34.75           b     1.22133     indexed       -0.01           1 \{3 1 1}
-          39.15        mean     1.22113     indexed       -0.01           1 \{3 1 1}
-
-    Lines   7 indexed, 0 forbidden, 0 unexplained; mean miss 0.011 mm
-    Fits    P A B C F
-    Unseen  none
-
+  expect_comparison(
+    Command { ..aluminium, kb: "1.392218" },
+    "# aluminium, no filter\n17.30 b\n19.25\n20.10\tb  # faint\n22.38\n32.60\n34.75 b\n39.15\n",
+    "168 reflections in 11 families",
     """
-  with_tool(() => {
-    expect command.compare(measured) == CommandResult { stdout: expected }
-  })
+            17.30           b     2.34101     indexed       -0.02           1 \{1 1 1}
+            19.25        mean     2.33848     indexed       +0.00           1 \{1 1 1}
+            20.10           b     2.02572     indexed       -0.01           1 \{2 0 0}
+            22.38        mean     2.02489     indexed       +0.00           1 \{2 0 0}
+            32.60        mean     1.43098     indexed       +0.02           1 \{2 2 0}
+            34.75           b     1.22133     indexed       -0.01           1 \{3 1 1}
+            39.15        mean     1.22113     indexed       -0.01           1 \{3 1 1}
+
+      Lines   7 indexed, 0 forbidden, 0 unexplained; mean miss 0.011 mm
+      Fits    P A B C F
+      Unseen  none
+      """,
+  )
 }
 
 test "a reading's mark decides its wavelength, rightly or wrongly" with scenarios {
-  command = Command { ..iron, ka1: "1.788965", ka2: "1.79285", kb: "1.62079", radius: "57.3" }
-  measured = "47.10 b\r\n32.80 b\r\n52.40\r\n52.40 b\r\n47.10\r\n77.25 a1\r\n"
-  expected = """
-    Cell    a = 2.8665, b = 2.8665, c = 2.8665 Å; α = 90°, β = 90°, γ = 90°; centring I
-    Beam    Kα1 = 1.788965 Å, Kα2 = 1.79285 Å, Kβ = 1.62079 Å
-    Camera  radius 57.3 mm
-    Found   78 reflections in 5 families
-
-         arc/mm        beam         d/Å     verdict     miss/mm        near family
-          47.10           b     2.02841     indexed       -0.04           1 \{1 1 0}
-          32.80           b     2.87047   forbidden       -0.05           0 \{1 0 0}
-          52.40        mean     2.02759     indexed       -0.02           1 \{1 1 0}
-          52.40           b     1.83565 unexplained       +5.26           0 \{1 1 0}
-          47.10        mean     2.24051 unexplained       -5.32           0 \{1 1 0}
-          77.25          a1     1.43305     indexed       +0.01           1 \{2 0 0}
-
-    Lines   3 indexed, 1 forbidden, 2 unexplained; mean miss 0.023 mm
-    Fits    none
-    Unseen  none
-
+  expect_comparison(
+    Command { ..iron, ka1: "1.788965", ka2: "1.79285", kb: "1.62079", radius: "57.3" },
+    "47.10 b\r\n32.80 b\r\n52.40\r\n52.40 b\r\n47.10\r\n77.25 a1\r\n",
+    "78 reflections in 5 families",
     """
-  with_tool(() => {
-    expect command.compare(measured) == CommandResult { stdout: expected }
-  })
+            47.10           b     2.02841     indexed       -0.04           1 \{1 1 0}
+            32.80           b     2.87047   forbidden       -0.05           0 \{1 0 0}
+            52.40        mean     2.02759     indexed       -0.02           1 \{1 1 0}
+            52.40           b     1.83565 unexplained       +5.26           0 \{1 1 0}
+            47.10        mean     2.24051 unexplained       -5.32           0 \{1 1 0}
+            77.25          a1     1.43305     indexed       +0.01           1 \{2 0 0}
+
+      Lines   3 indexed, 1 forbidden, 2 unexplained; mean miss 0.023 mm
+      Fits    none
+      Unseen  none
+      """,
+  )
 }
 
 test "Kβ lines count in Fits for a hexagonal cell" with scenarios {
-  command = Command { ..mercury, centring: "P", kb: "2.08487", tolerance: "0.15" }
-  measured = "22.35 b\n24.75\n27.85 b\n30.92\n"
-  expected = """
-    Cell    a = 3.4646, b = 3.4646, c = 6.677 Å; α = 90°, β = 90°, γ = 120°; centring P
-    Beam    Kα1 = 2.2897 Å, Kα2 = 2.293606 Å, Kβ = 2.08487 Å
-    Camera  radius 28.65 mm
-    Found   172 reflections in 20 families
-
-         arc/mm        beam         d/Å     verdict     miss/mm        near family
-          22.35           b     2.74154     indexed       -0.04           1 \{1 0 1}
-          24.75        mean     2.73630     indexed       +0.00           1 \{1 0 1}
-          27.85           b     2.23159     indexed       +0.00           2 \{1 0 2}
-          30.92        mean     2.22944     indexed       +0.03           2 \{1 0 2}
-
-    Lines   4 indexed, 0 forbidden, 0 unexplained; mean miss 0.020 mm
-    Fits    P A B C I R
-    Unseen  3: \{0 0 1} \{0 0 2} \{1 0 0}
-
+  expect_comparison(
+    Command { ..mercury, centring: "P", kb: "2.08487", tolerance: "0.15" },
+    "22.35 b\n24.75\n27.85 b\n30.92\n",
+    "172 reflections in 20 families",
     """
-  with_tool(() => {
-    expect command.compare(measured) == CommandResult { stdout: expected }
-  })
+            22.35           b     2.74154     indexed       -0.04           1 \{1 0 1}
+            24.75        mean     2.73630     indexed       +0.00           1 \{1 0 1}
+            27.85           b     2.23159     indexed       +0.00           2 \{1 0 2}
+            30.92        mean     2.22944     indexed       +0.03           2 \{1 0 2}
+
+      Lines   4 indexed, 0 forbidden, 0 unexplained; mean miss 0.020 mm
+      Fits    P A B C I R
+      Unseen  3: \{0 0 1} \{0 0 2} \{1 0 0}
+      """,
+  )
 }
 
 test "a family that's seen only by its Kβ line isn't unseen" with scenarios {
-  command = Command { ..aluminium, kb: "1.392218" }
-  measured = "19.25\n20.10 b\n34.75 b\n"
-  expected = """
-    Cell    a = 4.0495, b = 4.0495, c = 4.0495 Å; α = 90°, β = 90°, γ = 90°; centring F
-    Beam    Kα1 = 1.540562 Å, Kα2 = 1.54439 Å, Kβ = 1.392218 Å
-    Camera  radius 28.65 mm
-    Found   168 reflections in 11 families
-
-         arc/mm        beam         d/Å     verdict     miss/mm        near family
-          19.25        mean     2.33848     indexed       +0.00           1 \{1 1 1}
-          20.10           b     2.02572     indexed       -0.01           1 \{2 0 0}
-          34.75           b     1.22133     indexed       -0.01           1 \{3 1 1}
-
-    Lines   3 indexed, 0 forbidden, 0 unexplained; mean miss 0.009 mm
-    Fits    P A B C F
-    Unseen  1: \{2 2 0}
-
+  expect_comparison(
+    Command { ..aluminium, kb: "1.392218" },
+    "19.25\n20.10 b\n34.75 b\n",
+    "168 reflections in 11 families",
     """
-  with_tool(() => {
-    expect command.compare(measured) == CommandResult { stdout: expected }
-  })
+            19.25        mean     2.33848     indexed       +0.00           1 \{1 1 1}
+            20.10           b     2.02572     indexed       -0.01           1 \{2 0 0}
+            34.75           b     1.22133     indexed       -0.01           1 \{3 1 1}
+
+      Lines   3 indexed, 0 forbidden, 0 unexplained; mean miss 0.009 mm
+      Fits    P A B C F
+      Unseen  1: \{2 2 0}
+      """,
+  )
 }
 
 test "a b reading changes neither the film nor another reading's row" with scenarios {
@@ -709,46 +659,36 @@ test "any option that's given twice is refused, even with the same value" with s
 }
 
 test "with one --measured, that file's readings are compared" with scenarios {
-  expected = """
-    Cell    a = 4.0495, b = 4.0495, c = 4.0495 Å; α = 90°, β = 90°, γ = 90°; centring F
-    Beam    Kα1 = 1.540562 Å, Kα2 = 1.54439 Å
-    Camera  radius 28.65 mm
-    Found   168 reflections in 11 families
-
-         arc/mm        beam         d/Å     verdict     miss/mm        near family
-          19.25        mean     2.33848     indexed       +0.00           1 \{1 1 1}
-          26.65        mean     1.71885 unexplained       +4.27           0 \{2 0 0}
-
-    Lines   1 indexed, 0 forbidden, 1 unexplained; mean miss 0.004 mm
-    Fits    none
-    Unseen  1: \{2 0 0}
-
+  expect_comparison(
+    aluminium,
+    "19.25\n26.65\n",
+    "168 reflections in 11 families",
     """
-  with_tool(() => {
-    expect aluminium.compare("19.25\n26.65\n") == CommandResult { stdout: expected }
-  })
+            19.25        mean     2.33848     indexed       +0.00           1 \{1 1 1}
+            26.65        mean     1.71885 unexplained       +4.27           0 \{2 0 0}
+
+      Lines   1 indexed, 0 forbidden, 1 unexplained; mean miss 0.004 mm
+      Fits    none
+      Unseen  1: \{2 0 0}
+      """,
+  )
 }
 
 test "a comment ends at a carriage return, and the readings after it get rows" with scenarios {
-  expected = """
-    Cell    a = 4.0495, b = 4.0495, c = 4.0495 Å; α = 90°, β = 90°, γ = 90°; centring F
-    Beam    Kα1 = 1.540562 Å, Kα2 = 1.54439 Å
-    Camera  radius 28.65 mm
-    Found   168 reflections in 11 families
-
-         arc/mm        beam         d/Å     verdict     miss/mm        near family
-          19.25        mean     2.33848     indexed       +0.00           1 \{1 1 1}
-          22.38        mean     2.02489     indexed       +0.00           1 \{2 0 0}
-          26.65        mean     1.71885 unexplained       +4.27           0 \{2 0 0}
-
-    Lines   2 indexed, 0 forbidden, 1 unexplained; mean miss 0.003 mm
-    Fits    none
-    Unseen  none
-
+  expect_comparison(
+    aluminium,
+    "19.25 # strong\r22.38\r26.65\r",
+    "168 reflections in 11 families",
     """
-  with_tool(() => {
-    expect aluminium.compare("19.25 # strong\r22.38\r26.65\r") == CommandResult { stdout: expected }
-  })
+            19.25        mean     2.33848     indexed       +0.00           1 \{1 1 1}
+            22.38        mean     2.02489     indexed       +0.00           1 \{2 0 0}
+            26.65        mean     1.71885 unexplained       +4.27           0 \{2 0 0}
+
+      Lines   2 indexed, 0 forbidden, 1 unexplained; mean miss 0.003 mm
+      Fits    none
+      Unseen  none
+      """,
+  )
 }
 
 test "a wrong count of lengths or angles is reported, wherever the option is" with scenarios {
