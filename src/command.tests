@@ -1,5 +1,6 @@
 // Command lines, for the tests that run the real main on a simulated machine.
 import server/scenarios { CommandResult, read_file_bytes, run_command, write_file }
+import ./main { with_tool }
 import ./textbook { Setup }
 
 // Each option's values as they're typed, so that a test can give bad ones too. The beam is
@@ -56,4 +57,25 @@ pub fn Command.compare(self, readings: Str) -> CommandResult {
   result = Command { ..self, measured: @measured else "rings.txt" }.run()
   expect read_file_bytes("rings.txt") is some(kept) and kept == readings.bytes
   result
+}
+
+// Checks the whole printout. `found` ends the heading, and `body` is all that's below the columns'
+// titles.
+pub fn expect_comparison(command: Command, measured: Str, found: Str, body: Str) {
+  [a, b, c] = command.lengths.words().list() else panic("there are three")
+  [alpha, beta, gamma] = command.angles.words().list() else panic("there are three")
+  kb = command.kb.map(length => ", Kβ = {length} Å") else ""
+  expected = """
+    Cell    a = {a}, b = {b}, c = {c} Å; α = {alpha}°, β = {beta}°, γ = {gamma}°; centring {command.centring}
+    Beam    Kα1 = {command.ka1} Å, Kα2 = {command.ka2} Å{kb}
+    Camera  radius {command.radius} mm
+    Found   {found}
+
+         arc/mm        beam         d/Å     verdict     miss/mm        near family
+    {body}
+
+    """
+  with_tool(() => {
+    expect command.compare(measured) == CommandResult { stdout: expected }
+  })
 }
