@@ -1,6 +1,6 @@
 // The files that a run saves and keeps. The rest of the command's tests are in main_*.tests.
 import server/scenarios { read_file_bytes, set_disk_fault, write_file }
-import ./command { Command, iron }
+import ./command { Command, aluminium, iron }
 
 // Runs the scene on a simulated machine that has the real main.
 pub fn with_tool(scene: fn()) { scenarios.run(main, autostart: false, scene) }
@@ -19,5 +19,14 @@ test "a film that can't be saved is reported, and the old one is kept" with scen
     result = Command { ..iron, radius: "2" }.run()
     expect result.exit_code == 1 and result.stderr.starts_with("debye: couldn't save the film: ")
     expect read_file_bytes("film.ppm") is some(kept) and kept == "old".bytes
+  })
+}
+
+test "a film isn't saved in a folder that's missing, and no list is printed" with scenarios {
+  with_tool(() => {
+    result = Command { ..aluminium, out: "missing/film.ppm" }.run()
+    expect result.exit_code == 1 and result.stdout == ""
+    expect result.stderr.starts_with("debye: couldn't save the film: ")
+    expect read_file_bytes("missing/film.ppm") is none
   })
 }

@@ -201,3 +201,19 @@ test "a reading whose wavelength has no rings has no miss or family" with scenar
       """,
   )
 }
+
+test "a reading may have a byte-order mark, a sign or an exponent" with scenarios {
+  expect_comparison(
+    Command { ..aluminium, centring: "A" },
+    "\u{feff}+22.40\n1.562e1\n",
+    "318 reflections in 39 families",
+    """
+            22.40        mean     2.02318     indexed       +0.02           2 \{2 0 0} \{0 2 0}
+            15.62        mean     2.86335     indexed       +0.00           1 \{0 1 1}
+
+      Lines   2 indexed, 0 forbidden, 0 unexplained; mean miss 0.009 mm
+      Fits    P A B C I
+      Unseen  2: \{1 0 0} \{1 1 1}
+      """,
+  )
+}

@@ -12,6 +12,7 @@ test "bad input is refused, with the reason" with scenarios {
     (Command { ..iron, angles: "90 90 0.0017" }, "those angles make no cell"),
     (Command { ..iron, angles: "90 180 90" }, "--angles: has to be above 0 and below 180"),
     (Command { ..iron, angles: "120 120 120" }, "those angles make no cell"),
+    (Command { lengths: aluminium.lengths, angles: "120 120 120" }, "those angles make no cell"),
     (Command { ..iron, ka1: "nan" }, "--ka1 has to be a number"),
     (Command { ..iron, ka2: "1.5" }, "--ka2 can't be shorter than --ka1"),
     (Command { ..iron, kb: "1.392218" }, "--kb needs --measured"),
@@ -166,6 +167,7 @@ test "bad measurements are refused, with the reason, and --out is left alone" wi
     (aluminium, "# wire\r19.25\r\n\r22.38\n26.65 x\r", "line 5: expected an arc"),
     (aluminium, "# no filter\n19.25\n17.30 b\n", "line 3: a reading that's marked b needs --kb"),
     (Command { ..aluminium, kb: "0.001" }, "17.30 b\n", "over 20,000,000 triples to search at Kβ"),
+    (Command { ..aluminium, kb: "0.01392218" }, "19.25\n17.30 b\n", "20,000,000 triples"),
     (aluminium, "# nothing yet\n", "there are no readings"),
     (aluminium, "19.30\n".repeat(1001), "line 1001: that's over 1,000 readings"),
     (Command { ..aluminium, measured: "missing.txt" }, "19.30\n", "couldn't read --measured"),

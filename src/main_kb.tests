@@ -103,3 +103,21 @@ test "a family that's seen only by its Kβ line isn't unseen" with scenarios {
       """,
   )
 }
+
+test "Kβ readings past the end of the list get each verdict" with scenarios {
+  expect_comparison(
+    Command { ..aluminium, kb: "1.392218" },
+    "19.25\n76.50 b\n67.80 b\n85.00 b\n",
+    "168 reflections in 11 families",
+    """
+            19.25        mean     2.33848     indexed       +0.00           1 \{1 1 1}
+            76.50           b     0.71591     indexed       -0.02           1 \{4 4 0}
+            67.80           b     0.75187   forbidden       +0.02           0 \{5 2 0} \{4 3 2}
+            85.00           b     0.69877 unexplained       +8.48           0 \{4 4 0}
+
+      Lines   2 indexed, 1 forbidden, 1 unexplained; mean miss 0.010 mm
+      Fits    none
+      Unseen  10: \{2 0 0} \{2 2 0} \{3 1 1} \{2 2 2} \{4 0 0} \{3 3 1} \{4 2 0} \{4 2 2} \{5 1 1} \{3 3 3}
+      """,
+  )
+}

@@ -52,6 +52,10 @@ test "a cell with no rings is not an error" with scenarios {
   })
 }
 
+fn expect_printed(command: Command, expected: Str) {
+  with_tool(() => { expect command.run() == CommandResult { stdout: expected } })
+}
+
 test "the list has each family's spacing, angles, multiplicity and triples" with scenarios {
   // Here 200 has a sine of exactly one for Kα1, and so no ring for Kα2.
   expected = """
@@ -67,10 +71,7 @@ test "the list has each family's spacing, angles, multiplicity and triples" with
         (2 0 0) (0 2 0) (0 0 2) (0 0 -2) (0 -2 0) (-2 0 0)
 
     """
-  with_tool(() => {
-    expect Command { lengths: "2 2 2", centring: "f", ka1: "2", ka2: "2.01" }.run()
-      == CommandResult { stdout: expected }
-  })
+  expect_printed(Command { lengths: "2 2 2", centring: "f", ka1: "2", ka2: "2.01" }, expected)
 }
 
 test "mercury is listed as R, even with γ as a fitting program prints it" with scenarios {
@@ -103,10 +104,7 @@ test "mercury is listed as R, even with γ as a fitting program prints it" with 
         (1 0 -5) (1 -1 5) (0 1 5) (0 -1 -5) (-1 1 -5) (-1 0 5)
 
     """
-  with_tool(() => {
-    expect Command { ..mercury, angles: "90 90 {gamma}" }.run()
-      == CommandResult { stdout: expected }
-  })
+  expect_printed(Command { ..mercury, angles: "90 90 {gamma}" }, expected)
 }
 
 test "mercury as P on rhombohedral axes has the families that it has as R" with scenarios {
@@ -139,7 +137,128 @@ test "mercury as P on rhombohedral axes has the families that it has as R" with 
 
     """
   command = Command { lengths: "2.9925 2.9925 2.9925", angles: "70.743 70.743 70.743" }
-  with_tool(() => {
-    expect command.in_chromium().run() == CommandResult { stdout: expected }
-  })
+  expect_printed(command.in_chromium(), expected)
+}
+
+test "a cell whose rings are all forbidden prints only the heading" with scenarios {
+  command = Command { lengths: "1.9 1.9 1.9", centring: "F" }
+  expected = """
+    Cell    a = 1.9, b = 1.9, c = 1.9 Å; α = 90°, β = 90°, γ = 90°; centring F
+    Beam    Kα1 = 2.2897 Å, Kα2 = 2.293606 Å
+    Camera  radius 28.65 mm
+    Found   0 reflections in 0 families
+
+    """
+  expect_printed(command.in_chromium(), expected)
+}
+
+test "a family just short of 90° is listed with dashes for Kα2" with scenarios {
+  command = Command { lengths: "2.292 2.292 2.292" }
+  expected = """
+    Cell    a = 2.292, b = 2.292, c = 2.292 Å; α = 90°, β = 90°, γ = 90°; centring P
+    Beam    Kα1 = 2.2897 Å, Kα2 = 2.293606 Å
+    Camera  radius 28.65 mm
+    Found   32 reflections in 4 families
+
+    family                d/Å       θ1/°       θ2/°    arc1/mm    arc2/mm       mult
+    \{1 0 0}           2.29200     29.967     30.023      29.97      30.03          6
+        (1 0 0) (0 1 0) (0 0 1) (0 0 -1) (0 -1 0) (-1 0 0)
+    \{1 1 0}           1.62069     44.943     45.040      44.95      45.04         12
+        (1 1 0) (1 0 1) (1 0 -1) (1 -1 0) (0 1 1) (0 1 -1) (0 -1 1) (0 -1 -1)
+        (-1 1 0) (-1 0 1) (-1 0 -1) (-1 -1 0)
+    \{1 1 1}           1.32329     59.901     60.070      59.90      60.07          8
+        (1 1 1) (1 1 -1) (1 -1 1) (1 -1 -1) (-1 1 1) (-1 1 -1) (-1 -1 1) (-1 -1 -1)
+    \{2 0 0}           1.14600     87.433          -      87.44          -          6
+        (2 0 0) (0 2 0) (0 0 2) (0 0 -2) (0 -2 0) (-2 0 0)
+
+    """
+  expect_printed(command.in_chromium(), expected)
+}
+
+test "tenorite is listed whole, as a monoclinic C cell" with scenarios {
+  command = Command { lengths: "4.6837 3.4226 5.1288", angles: "90 99.54 90", centring: "C" }
+  expected = """
+    Cell    a = 4.6837, b = 3.4226, c = 5.1288 Å; α = 90°, β = 99.54°, γ = 90°; centring C
+    Beam    Kα1 = 2.2897 Å, Kα2 = 2.293606 Å
+    Camera  radius 28.65 mm
+    Found   118 reflections in 37 families
+
+    family                d/Å       θ1/°       θ2/°    arc1/mm    arc2/mm       mult
+    \{0 0 1}           5.05787     13.082     13.105      13.08      13.11          2
+        (0 0 1) (0 0 -1)
+    \{1 1 0}           2.74992     24.603     24.647      24.60      24.65          4
+        (1 1 0) (1 -1 0) (-1 1 0) (-1 -1 0)
+    \{0 0 2}           2.52893     26.917     26.967      26.92      26.97          2
+        (0 0 2) (0 0 -2)
+    \{1 1 -1}          2.52264     26.990     27.039      26.99      27.04          4
+        (1 1 -1) (1 -1 -1) (-1 1 1) (-1 -1 1)
+    \{1 1 1}           2.32171     29.545     29.600      29.55      29.60          4
+        (1 1 1) (1 -1 1) (-1 1 -1) (-1 -1 -1)
+    \{2 0 0}           2.30946     29.717     29.773      29.72      29.78          2
+        (2 0 0) (-2 0 0)
+    \{2 0 -1}          2.24618     30.643     30.701      30.65      30.70          2
+        (2 0 -1) (-2 0 1)
+    \{2 0 1}           1.98046     35.315     35.384      35.32      35.39          2
+        (2 0 1) (-2 0 -1)
+    \{1 1 -2}          1.96033     35.733     35.803      35.74      35.81          4
+        (1 1 -2) (1 -1 -2) (-1 1 2) (-1 -1 2)
+    \{2 0 -2}          1.86632     37.838     37.914      37.84      37.92          2
+        (2 0 -2) (-2 0 2)
+    \{1 1 2}           1.77618     40.133     40.215      40.14      40.22          4
+        (1 1 2) (1 -1 2) (-1 1 -2) (-1 -1 -2)
+    \{0 2 0}           1.71130     41.989     42.078      41.99      42.08          2
+        (0 2 0) (0 -2 0)
+    \{0 0 3}           1.68596     42.770     42.860      42.77      42.86          2
+        (0 0 3) (0 0 -3)
+    \{0 2 1}           1.62103     44.931     45.028      44.93      45.03          4
+        (0 2 1) (0 2 -1) (0 -2 1) (0 -2 -1)
+    \{2 0 2}           1.57995     46.437     46.540      46.44      46.54          2
+        (2 0 2) (-2 0 -2)
+    \{1 1 -3}          1.50502     49.525     49.639      49.53      49.64          4
+        (1 1 -3) (1 -1 -3) (-1 1 3) (-1 -1 3)
+    \{2 0 -3}          1.48386     50.492     50.611      50.50      50.61          2
+        (2 0 -3) (-2 0 3)
+    \{0 2 2}           1.41730     53.879     54.013      53.88      54.02          4
+        (0 2 2) (0 2 -2) (0 -2 2) (0 -2 -2)
+    \{3 1 -1}          1.40895     54.346     54.483      54.35      54.49          4
+        (3 1 -1) (3 -1 -1) (-3 1 1) (-3 -1 1)
+    \{3 1 0}           1.40411     54.622     54.760      54.63      54.76          4
+        (3 1 0) (3 -1 0) (-3 1 0) (-3 -1 0)
+    \{1 1 3}           1.37801     56.181     56.327      56.18      56.33          4
+        (1 1 3) (1 -1 3) (-1 1 -3) (-1 -1 -3)
+    \{2 2 0}           1.37496     56.371     56.518      56.38      56.52          4
+        (2 2 0) (2 -2 0) (-2 2 0) (-2 -2 0)
+    \{2 2 -1}          1.36124     57.249     57.401      57.25      57.41          4
+        (2 2 -1) (2 -2 -1) (-2 2 1) (-2 -2 1)
+    \{3 1 -2}          1.31483     60.543     60.716      60.55      60.72          4
+        (3 1 -2) (3 -1 -2) (-3 1 2) (-3 -1 2)
+    \{3 1 1}           1.30313     61.466     61.647      61.47      61.65          4
+        (3 1 1) (3 -1 1) (-3 1 -1) (-3 -1 -1)
+    \{2 2 1}           1.29486     62.147     62.333      62.15      62.34          4
+        (2 2 1) (2 -2 1) (-2 2 -1) (-2 -2 -1)
+    \{2 0 3}           1.26549     64.779     64.987      64.78      64.99          2
+        (2 0 3) (-2 0 -3)
+    \{0 0 4}           1.26447     64.877     65.087      64.88      65.09          2
+        (0 0 4) (0 0 -4)
+    \{2 2 -2}          1.26132     65.184     65.396      65.19      65.40          4
+        (2 2 -2) (2 -2 -2) (-2 2 2) (-2 -2 2)
+    \{0 2 3}           1.20101     72.409     72.720      72.41      72.73          4
+        (0 2 3) (0 2 -3) (0 -2 3) (0 -2 -3)
+    \{2 0 -4}          1.19572     73.227     73.554      73.23      73.56          2
+        (2 0 -4) (-2 0 4)
+    \{1 1 -4}          1.19444     73.432     73.764      73.44      73.77          4
+        (1 1 -4) (1 -1 -4) (-1 1 4) (-1 -1 4)
+    \{3 1 -3}          1.16935     78.252     78.731      78.26      78.74          4
+        (3 1 -3) (3 -1 -3) (-3 1 3) (-3 -1 3)
+    \{4 0 -1}          1.16858     78.435     78.923      78.44      78.93          2
+        (4 0 -1) (-4 0 1)
+    \{2 2 2}           1.16085     80.475     81.076      80.48      81.08          4
+        (2 2 2) (2 -2 2) (-2 2 -2) (-2 -2 -2)
+    \{3 1 2}           1.15569     82.145     82.888      82.15      82.89          4
+        (3 1 2) (3 -1 2) (-3 1 -2) (-3 -1 -2)
+    \{4 0 0}           1.15473     82.499     83.282      82.51      83.29          2
+        (4 0 0) (-4 0 0)
+
+    """
+  expect_printed(command.in_chromium(), expected)
 }
