@@ -92,13 +92,13 @@ The command refuses to send the film or the comparison to the measured file. If 
 - With `2>> rings.txt`, a message may still reach the file if the command isn't allowed to look at it. That happens when `--out` is a folder and `--measured` is a link leading out of that folder.
 
 ## What's proved, and what's only tested
-These are proved for every cell, beam and camera that the command accepts:
+These things are proved of the calculation, for every cell, beam and camera that the command accepts:
 - **The list is complete.** A reflection is listed exactly when your centring allows it and its sin θ for Kα1 is at most one. R is never listed on axes that aren't hexagonal.
 - **Its numbers are your cell's.** Spacings follow the triclinic equation, and angles follow Bragg's law, with Kα2's never below Kα1's. A multiplicity counts the distinct triples in its family, and no triple is in two families.
 - **The film has no false rings.** It's blank more than 0.5 mm from every ring of a listed family whose sin θ is at most one.
 - **The verdicts are right.** Each reading that's found in your file gets a row, whose verdict and miss follow the rules above, for Kβ too.
 
-The proofs cover the calculation. The rest is only tested, mostly against the textbook's formulas and a slow model of the comparison:
+Reading your input, printing the answers and laying out the picture are only tested, and so are a few parts of the calculation. That's done mostly against the textbook's formulas and a slow model of the comparison:
 - Tests check that the options and all of your readings are read, that good input is accepted without a crash, and that bad input gets its message and exit code.
 - They check the values of cosines and arcsines, and that a family has all of its equivalent triples and the right name.
 - They check the printed text and the picture, including where the arcs fall, that stronger rings are darker, and that doublets split.
@@ -106,7 +106,7 @@ The proofs cover the calculation. The rest is only tested, mostly against the te
 
 There are two pieces of fine print:
 - It's proved that each output and message, once the options are read, waits for a check against the measured file. That the check recognizes the file, and that Stet's runtime adds no message of its own, is only tested.
-- The proofs allow for rounding. A sin θ up to one part in 10¹² above one counts as one. A spacing may be off by one part in 10¹¹ with right angles, rising to 1% in the flattest cell that's accepted, and a reflection whose sin θ is that close to one may be listed or not.
+- The proofs allow for rounding. A sin θ up to one part in 10¹² above one counts as one, and if rounding would swap a doublet's angles, they're made equal. A spacing may be off by one part in 10¹¹ with right angles, rising to 1% in the flattest cell that's accepted, and a reflection whose sin θ is that close to one may be listed or not.
 
 ## Working on it
 `stet prove` proves the claims, which are beside the code in src/, and `stet test --scripts` runs the tests. Start reading at `run` in src/main.stet. NOTES.md has the rules that this page leaves out.
